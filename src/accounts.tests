@@ -14,3 +14,20 @@ test "only the admin adds accounts, and there's no second admin" {
     expect admin().post("/accounts", `{"name": "eve", "role": "admin"}`).status() == 400
   })
 }
+
+test "a token stops working when it's replaced or revoked" {
+  with_server(() => {
+    // Someone who is signed in gets 403 from the admin's routes, and a stranger gets 401.
+    ann = hire("ann", :artist)
+    id = admin().get("/accounts").int_at("items.1.id")
+    expect ann.post("/accounts/{id}/token", "").status() == 403
+
+    renewed = with_token("ann", admin().post("/accounts/{id}/token", "").text_at("token"))
+    expect ann.get("/accounts").status() == 401
+    expect renewed.get("/accounts").status() == 403
+
+    expect admin().delete("/accounts/{id}/token").status() == 204
+    expect renewed.get("/accounts").status() == 401
+    expect admin().post("/accounts/1/token", "").status() == 404
+  })
+}
