@@ -1,0 +1,9 @@
+// How things are named outside a build. A name is compared byte for byte, and means the same thing
+// in every build.
+
+pub type AssetPath = Text where 1 <= it.size <= 1000
+
+// A level's name goes in a URL, where "." and ".." would name something else.
+pub type LevelName = Text
+  where 1 <= it.size <= 1000 and it != "." and it != "..",
+    "must be 1 to 1000 bytes, and not just one or two dots"
