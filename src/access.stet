@@ -2,12 +2,15 @@
 // is signed in may read its builds and budgets. To write to a table, a statement has to get it from
 // a function here, which takes the kind of caller who may.
 
+import error
 import json { Json }
 import keys
 import sql { Row }
 import server/auth
-import server/http { Staff }
+import server/http { SignedIn, Staff }
+import server/row_ids
 import server/tables
+import server/verbs
 
 // ## Callers
 
@@ -40,6 +43,16 @@ pub fn sign_in(request: http.SignInRequest, admin_token: keys.Key) -> auth.SignI
 
 pub type Admin = Staff<Text>
 
+pub check Builder {}
+
+pub Builder is verbs.Caller<Text> {
+  checks = ["builder"]
+  fn admit(take by: SignedIn<Text>, _given: (), edit _tx: verbs.NoDatabase) -> Builder {
+    if by.role != Int(Role.builder) { fail error.forbidden("Only the build machine may do that.") }
+    Builder {}
+  }
+}
+
 // ## Tables
 
 pub type Accounts {}
@@ -52,3 +65,24 @@ Accounts is tables.OfMember {
 pub fn accounts(admin: Admin) -> sql.Writable<Accounts, sql.Everyone> {
   Accounts.whole().for_staff(admin)
 }
+
+pub type Builds {}
+Builds is tables.Shared { name = "build" }
+
+pub Builds is row_ids.Table {
+  Key = Int
+  fn column() -> row_ids.Column { Builds.whole().ids_in("id") }
+}
+
+pub fn builds() -> sql.Rows<Builds> { Builds.rows().read_only() }
+pub fn builds_to_write(_: Builder) -> sql.Writable<Builds, sql.Everyone> { Builds.rows() }
+
+pub type Graphs {}
+Graphs is tables.Shared { name = "build_graph" }
+
+pub fn graphs_to_write(_: Builder) -> sql.Writable<Graphs, sql.Everyone> { Graphs.rows() }
+
+pub type Levels {}
+Levels is tables.Shared { name = "build_level" }
+
+pub fn levels_to_write(_: Builder) -> sql.Writable<Levels, sql.Everyone> { Levels.rows() }

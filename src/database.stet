@@ -1,5 +1,6 @@
 // The tables, and the rules that the database keeps about them.
 import server/db
+import server/db_rules
 import server/idempotency_sql
 
 pub type Migrations {}
@@ -23,5 +24,34 @@ pub Migrations is db.Schema {
         insert into account (name, role) values ('admin', 'admin')
         """,
     ),
+    // A graph is only ever read whole, and may have a million references, so it's one row of
+    // arrays. `sources`, `targets` and a level's `roots` hold positions in `paths`, counted from 0.
+    db.step(
+      "create_build",
+      """
+        create table build (
+          id bigserial primary key,
+          label text not null unique,
+          uploaded_at timestamptz not null default now(),
+          asset_count integer not null,
+          reference_count integer not null);
+        create table build_graph (
+          build_id bigint primary key references build on delete cascade,
+          paths text[] not null,
+          sizes bigint[] not null check (cardinality(sizes) = cardinality(paths)),
+          sources integer[] not null,
+          targets integer[] not null check (cardinality(targets) = cardinality(sources)),
+          essential boolean[] not null check (cardinality(essential) = cardinality(sources)));
+        create table build_level (
+          build_id bigint not null references build on delete cascade,
+          name text not null,
+          roots integer[] not null,
+          total_bytes bigint not null check (total_bytes >= 0),
+          primary key (build_id, name))
+        """,
+    ),
+    db_rules.on_update("build_never_changes", "build", "false"),
+    db_rules.on_update("graph_never_changes", "build_graph", "false"),
+    db_rules.on_update("level_never_changes", "build_level", "false"),
   ]
 }

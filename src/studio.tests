@@ -1,4 +1,5 @@
 // What the scenes share: the real server beside an empty database, and the people who use it.
+import error
 import json
 import keys { FakeKeys }
 import server/db { Schema }
@@ -26,4 +27,16 @@ pub fn admin() -> TestClient { with_token("admin", admin_token) }
 pub fn hire(name: Str, role: Role) -> TestClient {
   body = json.object().put("name", name).put("role", role).finish()
   with_token(name, admin().post("/accounts", body).text_at("token"))
+}
+
+// A painting in the cellar drags in the forest. Both trees use the bark, and the forest shares its
+// stone with the wall. The cellar loads 57,830 bytes, and the meadow 57,600.
+const manifest: Str = embed "../sample-build.json"
+
+pub fn game(label: Str) -> Text { manifest.replace("example", label) }
+
+// The name of the database's rule that refuses a write, if one does.
+pub fn broken_rule(write: fn() -> Int fails error.Error) -> Text? {
+  _ = write() catch e { return "{e.log_tag()}" }
+  none
 }

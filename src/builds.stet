@@ -1,0 +1,85 @@
+// The build machine uploads builds. Each is a whole picture of the game, and never changes.
+import error
+import json { Json }
+import sql { Row }
+import server/db { Page, Tx }
+import server/http { Created, SignedIn }
+import server/owned
+import server/row_ids { Id }
+import server/verbs { Verbs }
+import ./access { Builder, Builds }
+import ./manifest { Build, Manifest }
+
+const upload_options = http.Options {
+  max_body: 192 << 20,
+  memory: 2 << 30,
+  cpu: 60s,
+  time_limit: 5m,
+}
+
+pub fn add_routes(edit router: http.Router<Text>) {
+  router.read("GET /builds", list_builds)
+  router.with(upload_options, group => group.change_after("POST /builds", read_upload, save_build))
+  router.change("DELETE /builds/:id", delete_build)
+}
+
+data BuildSummary is Json, Row {
+  id: Id<Builds>,
+  label: Text,
+  uploaded_at: Moment,
+  asset_count: Int,
+  reference_count: Int,
+}
+
+fn list_builds(_: SignedIn<Text>, paging: owned.Wanted<100>) -> Page<BuildSummary> {
+  db.page<BuildSummary>(access.builds(), "id desc", paging.page())
+}
+
+// This is the slow part, so it's done before the transaction begins.
+fn read_upload(
+  _: Builder,
+  take _key: http.CallKey,
+  request: http.Request,
+  body: http.Later<Manifest>,
+) -> Frozen<Build> {
+  request.compute(() => Frozen.of(body.read().resolve()))
+}
+
+data LevelRow is Row { build_id: Id<Builds>, name: Text, roots: List<Size>, total_bytes: Int }
+
+fn save_build(builder: Builder, edit tx: Tx, build: Frozen<Build>) -> Created<BuildSummary> {
+  references = build.assets.references
+  summary = tx.execute_one<BuildSummary>("""
+    insert into {access.builds_to_write(builder)} (label, asset_count, reference_count)
+    values ({build.label}, {build.paths.size}, {references.size})
+    on conflict (label) do nothing returning *
+    """)
+    else fail error.conflict("Another build has that label.", code: "label_taken")
+
+  tx.execute("""
+    insert into {access.graphs_to_write(builder)} (build_id, paths, sizes, sources, targets, essential)
+    values (
+      {summary.id},
+      {build.paths}::text[],
+      {build.assets.sizes}::bigint[],
+      {references.map(reference => reference.from)}::bigint[],
+      {references.map(reference => reference.to)}::bigint[],
+      {references.map(reference => reference.is_essential)}::boolean[])
+    """)
+  _ = tx.insert_all(
+    access.levels_to_write(builder),
+    build.levels.map(level => {
+      LevelRow {
+        build_id: summary.id,
+        name: level.name,
+        roots: level.roots,
+        total_bytes: level.total_bytes,
+      }
+    }),
+  )
+  Created(summary)
+}
+
+fn delete_build(builder: Builder, edit tx: Tx, id: Int) {
+  tx.must_change("delete from {access.builds_to_write(builder)} where id = {id}")
+}
