@@ -85,4 +85,8 @@ pub fn graphs_to_write(_: Builder) -> sql.Writable<Graphs, sql.Everyone> { Graph
 pub type Levels {}
 Levels is tables.Shared { name = "build_level" }
 
+pub fn levels_of(build: Int) -> sql.Rows<Levels> {
+  Levels.rows().where("build_id = {build}").read_only()
+}
+
 pub fn levels_to_write(_: Builder) -> sql.Writable<Levels, sql.Everyone> { Levels.rows() }

@@ -83,3 +83,16 @@ fn save_build(builder: Builder, edit tx: Tx, build: Frozen<Build>) -> Created<Bu
 fn delete_build(builder: Builder, edit tx: Tx, id: Int) {
   tx.must_change("delete from {access.builds_to_write(builder)} where id = {id}")
 }
+
+// A question is about the build that's named by ?build=ID, or else the latest.
+pub data WhichBuild { build: Int? = none }
+pub WhichBuild is http.Query
+
+pub fn WhichBuild.find(self, edit tx: Tx) -> Int {
+  var rows = access.builds()
+  if @build is some(id) { rows = rows.where("id = {id}") }
+  tx.one<Int>("select id from {rows} order by id desc limit 1")
+    else fail error.not_found("There's no such build.")
+}
+
+pub fn no_such_level() -> error.Error { error.not_found("The build has no such level.") }

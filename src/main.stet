@@ -12,10 +12,12 @@ import ./access { Role }
 import ./accounts
 import ./builds
 import ./database
+import ./levels
 
 fn add_routes(edit router: http.Router<Text>) {
   accounts.add_routes(edit router)
   builds.add_routes(edit router)
+  levels.add_routes(edit router)
   router.health("/healthz", () => true)
 }
 

@@ -1,0 +1,35 @@
+import keys
+import server/scenarios { anonymous, kill, start }
+import ./studio { game, hire, with_server }
+
+with scenarios, Keys, keys.KeyChecks = studio.secrets()
+
+test "levels come from the latest build, unless another is asked for" {
+  with_server(() => {
+    (machine, ann) = (hire("machine", :builder), hire("ann", :artist))
+    expect ann.get("/levels").status() == 404
+
+    first = machine.post("/builds", game("1")).int_at("id")
+    second = machine.post("/builds", game("2").replace("50000", "0")).int_at("id")
+    kill()
+    start([])
+    expect ann.get("/levels").int_at("build") == second
+    expect ann.get("/levels").int_at("items.1.total_bytes") == 7600
+    expect ann.get("/levels/cellar").int_at("total_bytes") == 7830
+    expect ann.get("/levels/cellar?build={first}").int_at("total_bytes") == 57_830
+    expect ann.get("/levels/attic").status() == 404
+    expect anonymous().get("/levels").status() == 401
+
+    expect machine.delete("/builds/{second}").status() == 204
+    expect ann.get("/levels").int_at("build") == first
+    expect ann.get("/levels?build={second}").status() == 404
+  })
+}
+
+test "a level's name may have slashes and spaces" {
+  with_server(() => {
+    machine = hire("machine", :builder)
+    _ = machine.post("/builds", game("1").replace("cellar", "/Game/Maps/Wine Cellar"))
+    expect machine.get("/levels/%2FGame%2FMaps%2FWine%20Cellar").int_at("total_bytes") == 57_830
+  })
+}
