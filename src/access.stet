@@ -80,6 +80,7 @@ pub fn builds_to_write(_: Builder) -> sql.Writable<Builds, sql.Everyone> { Build
 pub type Graphs {}
 Graphs is tables.Shared { name = "build_graph" }
 
+pub fn graphs() -> sql.Rows<Graphs> { Graphs.rows().read_only() }
 pub fn graphs_to_write(_: Builder) -> sql.Writable<Graphs, sql.Everyone> { Graphs.rows() }
 
 pub type Levels {}

@@ -9,7 +9,7 @@ import ./builds { WhichBuild }
 
 pub fn add_routes(edit router: http.Router<Text>) {
   router.query("GET /levels", list_levels)
-  router.query("GET /levels/:level*", show_level)
+  router.query("GET /levels/:name*", show_level)
 }
 
 data LevelTotal is Json, Row { name: Text, total_bytes: Int }
@@ -25,11 +25,11 @@ fn list_levels(_: SignedIn<Text>, edit tx: Tx, which: WhichBuild) -> LevelList {
 fn show_level(
   _: SignedIn<Text>,
   edit tx: Tx,
-  level: http.WithSlashes,
+  name: http.WithSlashes,
   which: WhichBuild,
 ) -> LevelTotal {
   build = which.find(edit tx)
   tx.one<LevelTotal>(
-    "select name, total_bytes from {access.levels_of(build)} where name = {level.text}"
+    "select name, total_bytes from {access.levels_of(build)} where name = {name.text}"
   ) else fail builds.no_such_level()
 }

@@ -3,6 +3,7 @@
 
 import cores
 import keys
+import semaphore { Semaphore }
 import settings
 import system
 import server/config
@@ -11,13 +12,16 @@ import server/http
 import ./access { Role }
 import ./accounts
 import ./builds
+import ./contents
 import ./database
+import ./inspection
 import ./levels
 
 fn add_routes(edit router: http.Router<Text>) {
   accounts.add_routes(edit router)
   builds.add_routes(edit router)
   levels.add_routes(edit router)
+  contents.add_routes(edit router)
   router.health("/healthz", () => true)
 }
 
@@ -43,16 +47,18 @@ fn main() {
 
   // Up to four cores serve requests. They share what's created above, and the database's
   // connections. Each has its own copy of anything that's created inside this call.
-  cores.each(config.core_count(port), _ => {
-    with Db = opened {
-      http.serve(
-        host,
-        port,
-        http_config,
-        request => access.sign_in(request, admin_token),
-        http.json_errors,
-        add_routes,
-      )
-    }
-  })
+  with inspection.Turns = Semaphore.new(inspection.max_at_once) {
+    cores.each(config.core_count(port), _ => {
+      with Db = opened {
+        http.serve(
+          host,
+          port,
+          http_config,
+          request => access.sign_in(request, admin_token),
+          http.json_errors,
+          add_routes,
+        )
+      }
+    })
+  }
 }
