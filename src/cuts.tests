@@ -1,0 +1,47 @@
+import ./asset_graph { AssetGraph, Reference }
+import ./model { Asset, Sketch }
+
+// Each asset's path is its number.
+fn numbered(take assets: AssetGraph, take roots: List<Size>) -> Level {
+  Level {
+    build: 1,
+    paths: Set.of(List.filled_by(assets.sizes.size, asset => "{asset}")),
+    assets,
+    roots,
+  }
+}
+
+test "the suggestions are the best that trying every cut finds" (
+  sketch: Sketch,
+  marked: List<(Asset, Asset)>,
+  limit: Asset,
+) {
+  var expected = List<Cut>()
+  for at, arrow in sketch.arrows {
+    freed_bytes = sketch.total() - sketch.without_arrow(at).total()
+    if freed_bytes > 0 and not arrow.is_essential and not marked.has((arrow.from, arrow.to)) {
+      expected.push(Cut { from: "{arrow.from}", to: "{arrow.to}", freed_bytes })
+    }
+  }
+
+  expected.sort_by(cut => -cut.freed_bytes)
+  marks = Set.of(marked.map(((from, to)) => ("{from}", "{to}")))
+  expect suggest(numbered(sketch.graph(), sketch.roots()), marks, limit).items
+    == expected.first_items(limit)
+}
+
+test "a cycle is freed whole, and a reference to a root frees nothing" {
+  pairs: List<(Size, Size)> = [(0, 1), (1, 2), (2, 1), (2, 0), (0, 3)]
+  assets = AssetGraph([1, 10, 100, 1000], pairs.map(((from, to)) => Reference { from, to }))
+  expect suggest(numbered(assets, [0, 3]), Set(), 9).items
+    == [Cut { from: "0", to: "1", freed_bytes: 110 }, Cut { from: "1", to: "2", freed_bytes: 100 }]
+}
+
+test "essential references don't use up the limit, even in a long chain of the largest assets" {
+  length = 50_000
+  chain =
+    List.filled_by(length - 1, at => Reference { from: at, to: at + 1, is_essential: at < 1000 })
+  level = numbered(AssetGraph(List.filled(length, 1 << 40), chain), [0])
+  expect suggest(level, Set.of([("1000", "1001")]), 1).items
+    == [Cut { from: "1001", to: "1002", freed_bytes: (length - 1002) << 40 }]
+}
