@@ -43,6 +43,10 @@ pub fn AssetGraph.new(
   AssetGraph { sizes, references, outgoing }
 }
 
+pub fn AssetGraph.find_reference(self, from: Size, to: Size) -> Size? {
+  @outgoing[from].first_where(at => @references[at].to == to)
+}
+
 // ## What it means to be loaded
 // A level starts from its `roots`, and follows every reference but those that are `cut`.
 

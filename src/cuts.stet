@@ -70,3 +70,22 @@ fn rank_references(level: Level) -> List<Size> {
   ranked.sort_by_int(at => -holders.bytes_through_reference(at))
   ranked
 }
+
+pub data Preview { build: Int, total_bytes: Int, freed_bytes: Int, remaining_bytes: Int }
+pub Preview is Json
+
+// What cutting all of these references together would do.
+pub fn preview(level: Level, cut: Set<Size>) -> Preview {
+  claim result.total_bytes == level.assets.total(level.roots, Set())
+  claim result.remaining_bytes == level.assets.total(level.roots, cut)
+  claim result.freed_bytes == drop(level, cut)
+
+  total_bytes = level.assets.total_bytes(level.roots, Set())
+  remaining_bytes = level.assets.total_bytes(level.roots, cut)
+  Preview {
+    build: level.build,
+    total_bytes,
+    freed_bytes: total_bytes - remaining_bytes,
+    remaining_bytes,
+  }
+}

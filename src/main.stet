@@ -11,6 +11,7 @@ import server/db { Db, Tx }
 import server/http
 import ./access { Role }
 import ./accounts
+import ./advice
 import ./builds
 import ./contents
 import ./database
@@ -22,6 +23,7 @@ fn add_routes(edit router: http.Router<Text>) {
   builds.add_routes(edit router)
   levels.add_routes(edit router)
   contents.add_routes(edit router)
+  advice.add_routes(edit router)
   router.health("/healthz", () => true)
 }
 
