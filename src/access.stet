@@ -53,6 +53,33 @@ pub Builder is verbs.Caller<Text> {
   }
 }
 
+fn account_id(caller: SignedIn<Text>) -> Int {
+  caller.id.to_int() else panic("sign_in names each caller by their account's number")
+}
+
+pub check Lead { pub readonly id: Int }
+
+pub Lead is verbs.Caller<Text> {
+  checks = ["lead"]
+  fn admit(take by: SignedIn<Text>, _given: (), edit _tx: verbs.NoDatabase) -> Lead {
+    if by.role != Int(Role.lead) { fail error.forbidden("Only a lead may do that.") }
+    Lead { id: account_id(by) }
+  }
+}
+
+pub check ArtistOrLead { pub readonly id: Int }
+
+pub ArtistOrLead is verbs.Caller<Text> {
+  checks = ["artist or lead"]
+  fn admit(take by: SignedIn<Text>, _given: (), edit _tx: verbs.NoDatabase) -> ArtistOrLead {
+    if by.role != Int(Role.artist) and by.role != Int(Role.lead) {
+      fail error.forbidden("Only an artist or a lead may do that.")
+    }
+
+    ArtistOrLead { id: account_id(by) }
+  }
+}
+
 // ## Tables
 
 pub type Accounts {}
@@ -91,3 +118,19 @@ pub fn levels_of(build: Int) -> sql.Rows<Levels> {
 }
 
 pub fn levels_to_write(_: Builder) -> sql.Writable<Levels, sql.Everyone> { Levels.rows() }
+
+pub type Essentials {}
+Essentials is tables.Shared { name = "essential" }
+
+pub Essentials is row_ids.Table {
+  Key = Int
+  fn column() -> row_ids.Column { Essentials.whole().ids_in("id") }
+}
+
+pub fn essentials() -> sql.Rows<Essentials> { Essentials.rows().read_only() }
+
+pub fn essentials_to_add(_: ArtistOrLead) -> sql.Writable<Essentials, sql.Everyone> {
+  Essentials.rows()
+}
+
+pub fn essentials_to_remove(_: Lead) -> sql.Writable<Essentials, sql.Everyone> { Essentials.rows() }

@@ -4,6 +4,7 @@ import server/http { SignedIn }
 import server/verbs { Verbs }
 import ./builds { WhichBuild }
 import ./cuts { Preview, Suggestions }
+import ./essentials
 import ./inspection { inspect }
 import ./names { Link }
 
@@ -27,7 +28,8 @@ fn suggest_cuts(
   which: WhichBuild,
   wanted: HowMany,
 ) -> Suggestions {
-  inspect(request, name.text, which, level => cuts.suggest(level, Set(), wanted.limit))
+  marks = essentials.marks()
+  inspect(request, name.text, which, level => cuts.suggest(level, marks, wanted.limit))
 }
 
 type PlannedCuts = List<Link> where it.size <= 1000

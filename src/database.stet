@@ -53,5 +53,18 @@ pub Migrations is db.Schema {
     db_rules.on_update("build_never_changes", "build", "false"),
     db_rules.on_update("graph_never_changes", "build_graph", "false"),
     db_rules.on_update("level_never_changes", "build_level", "false"),
+    db.step(
+      "create_essential",
+      """
+        create table essential (
+          id bigserial primary key,
+          source text not null,
+          target text not null,
+          reason text not null,
+          marked_by bigint not null references account,
+          marked_at timestamptz not null default now(),
+          unique (source, target))
+        """,
+    ),
   ]
 }

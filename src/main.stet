@@ -15,6 +15,7 @@ import ./advice
 import ./builds
 import ./contents
 import ./database
+import ./essentials
 import ./inspection
 import ./levels
 
@@ -24,6 +25,7 @@ fn add_routes(edit router: http.Router<Text>) {
   levels.add_routes(edit router)
   contents.add_routes(edit router)
   advice.add_routes(edit router)
+  essentials.add_routes(edit router)
   router.health("/healthz", () => true)
 }
 

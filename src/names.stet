@@ -13,3 +13,7 @@ pub type LevelName = Text
 // A reference, by the paths of its two assets.
 pub data Link { from: AssetPath, to: AssetPath }
 pub Link is Json
+
+// A person's own words for why they did something.
+pub type Reason = Text
+  where not it.is_blank() and it.char_count() <= 2000, "must be 1 to 2000 characters, and not blank"

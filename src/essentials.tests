@@ -1,0 +1,55 @@
+import keys
+import server/scenarios { Reply, TestClient }
+import ./studio { admin, game, hire, with_server }
+
+with scenarios, Keys, keys.KeyChecks = studio.secrets()
+
+fn mark(client: TestClient, from: Str, to: Str) -> Reply {
+  client.post("/essentials", json.encode(NewMark { from, to, reason: "It's a clue." }))
+}
+
+fn best_cut(client: TestClient) -> Text { client.get("/levels/cellar/cuts").text_at("items.0.to") }
+
+test "a marked reference isn't suggested in any build, until a lead takes the mark away" {
+  with_server(() => {
+    (machine, ann, lea) = (hire("machine", :builder), hire("ann", :artist), hire("lea", :lead))
+    _ = machine.post("/builds", game("1"))
+    expect best_cut(ann) == "painting"
+
+    id = mark(ann, "room", "painting").int_at("id")
+    expect best_cut(ann) == "forest"
+    expect lea.get("/essentials").text_at("items.0.from") == "room"
+
+    // The new asset moves every other to another position.
+    with_lamp = game("2").replace(`"assets": [`, `"assets": [{"path": "lamp", "bytes": 1},`)
+    expect machine.post("/builds", with_lamp).status() == 201
+    expect best_cut(ann) == "forest"
+
+    expect ann.delete("/essentials/{id}").status() == 403
+    expect lea.delete("/essentials/{id}").status() == 204
+    expect best_cut(ann) == "painting"
+  })
+}
+
+test "only a real reference is marked, once, by an artist or a lead" {
+  with_server(() => {
+    (machine, lea) = (hire("machine", :builder), hire("lea", :lead))
+    _ = machine.post("/builds", game("1"))
+    for other in [machine, admin()] { expect mark(other, "room", "painting").status() == 403 }
+    expect mark(lea, "room", "paintng").status() == 404
+    expect mark(lea, "painting", "room").status() == 404
+    expect mark(lea, "room", "painting").status() == 201
+    expect mark(lea, "room", "painting").status() == 409
+  })
+}
+
+test "paths that are awkward in a SQL array come back as they were sent" {
+  path = each("NULL", `a, "b" \ {c}`, " é/木 ")
+  with_server(() => {
+    (machine, ann) = (hire("machine", :builder), hire("ann", :artist))
+    _ = machine.post("/builds", game("1").replace(`"painting"`, json.quote(path)))
+    expect best_cut(ann) == path
+    expect mark(ann, "room", path).status() == 201
+    expect best_cut(ann) == "forest"
+  })
+}
