@@ -134,3 +134,9 @@ pub fn essentials_to_add(_: ArtistOrLead) -> sql.Writable<Essentials, sql.Everyo
 }
 
 pub fn essentials_to_remove(_: Lead) -> sql.Writable<Essentials, sql.Everyone> { Essentials.rows() }
+
+pub type Budgets {}
+Budgets is tables.Shared { name = "budget" }
+
+pub fn budgets() -> sql.Rows<Budgets> { Budgets.rows().read_only() }
+pub fn budgets_to_set(_: Lead) -> sql.Writable<Budgets, sql.Everyone> { Budgets.rows() }

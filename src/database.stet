@@ -66,5 +66,14 @@ pub Migrations is db.Schema {
           unique (source, target))
         """,
     ),
+    db.step(
+      "create_budget",
+      """
+        create table budget (
+          level text primary key,
+          bytes bigint not null check (bytes >= 0),
+          set_by bigint not null references account)
+        """,
+    ),
   ]
 }

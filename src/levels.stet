@@ -1,35 +1,65 @@
-// How much each level of a build loads.
+// How much each level of a build loads, and whether that's within its budget. A budget goes by the
+// level's name, so it holds in every build.
+import format { Flat }
 import json { Json }
 import sql { Row }
 import server/db { Tx }
 import server/http { SignedIn }
 import server/verbs { Verbs }
-import ./access
+import ./access { Lead, Levels }
 import ./builds { WhichBuild }
+import ./standing { BudgetBytes, Standing, judge }
 
 pub fn add_routes(edit router: http.Router<Text>) {
   router.query("GET /levels", list_levels)
   router.query("GET /levels/:name*", show_level)
+  router.change("PUT /levels/:name*/budget", set_budget)
 }
 
-data LevelTotal is Json, Row { name: Text, total_bytes: Int }
-data LevelList is Json { build: Int, items: List<LevelTotal> }
+data LevelRow is Row { name: Text, total_bytes: Int, budget_bytes: BudgetBytes? }
+data LevelReport is Json { name: Text, total_bytes: Int, standing: Flat<Standing> }
+
+fn report(edit tx: Tx, levels: sql.Rows<Levels>) -> List<LevelReport> {
+  rows = tx.all<LevelRow>("""
+    select level.name, level.total_bytes, budget.bytes as budget_bytes
+    from {levels} level left join {access.budgets()} budget on budget.level = level.name
+    order by level.name
+    """)
+  now = Clock.now()
+  rows.map(level => {
+    standing = Flat(judge(level.total_bytes, level.budget_bytes, [], now))
+    LevelReport { name: level.name, total_bytes: level.total_bytes, standing }
+  })
+}
+
+data LevelList is Json { build: Int, items: List<LevelReport> }
 
 fn list_levels(_: SignedIn<Text>, edit tx: Tx, which: WhichBuild) -> LevelList {
   build = which.find(edit tx)
-  items =
-    tx.all<LevelTotal>("select name, total_bytes from {access.levels_of(build)} order by name")
-  LevelList { build, items }
+  LevelList { build, items: report(edit tx, access.levels_of(build)) }
 }
+
+data OneLevel is Json { build: Int, level: Flat<LevelReport> }
 
 fn show_level(
   _: SignedIn<Text>,
   edit tx: Tx,
   name: http.WithSlashes,
   which: WhichBuild,
-) -> LevelTotal {
+) -> OneLevel {
   build = which.find(edit tx)
-  tx.one<LevelTotal>(
-    "select name, total_bytes from {access.levels_of(build)} where name = {name.text}"
-  ) else fail builds.no_such_level()
+  [level] = report(edit tx, access.levels_of(build).where("name = {name.text}"))
+    else fail builds.no_such_level()
+  OneLevel { build, level: Flat(level) }
+}
+
+data NewBudget is Json { bytes: BudgetBytes }
+
+fn set_budget(lead: Lead, edit tx: Tx, name: http.WithSlashes, which: WhichBuild, new: NewBudget) {
+  which.require_level(edit tx, name.text)
+  tx.execute("""
+    insert into {access.budgets_to_set(lead)} (level, bytes, set_by)
+    values ({name.text}, {new.bytes}, {lead.id})
+    on conflict (level) do update set bytes = excluded.bytes, set_by = excluded.set_by
+    """)
 }

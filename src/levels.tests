@@ -1,6 +1,6 @@
 import keys
 import server/scenarios { anonymous, kill, start }
-import ./studio { game, hire, with_server }
+import ./studio { admin, game, hire, with_server }
 
 with scenarios, Keys, keys.KeyChecks = studio.secrets()
 
@@ -31,5 +31,28 @@ test "a level's name may have slashes and spaces" {
     machine = hire("machine", :builder)
     _ = machine.post("/builds", game("1").replace("cellar", "/Game/Maps/Wine Cellar"))
     expect machine.get("/levels/%2FGame%2FMaps%2FWine%20Cellar").int_at("total_bytes") == 57_830
+  })
+}
+
+test "a lead sets a level's budget, which later builds are held to" {
+  with_server(() => {
+    (machine, ann, lea) = (hire("machine", :builder), hire("ann", :artist), hire("lea", :lead))
+    _ = machine.post("/builds", game("1"))
+    for other in [machine, ann, admin()] {
+      expect other.put("/levels/cellar/budget", `{"bytes": 99999}`).status() == 403
+    }
+
+    expect lea.put("/levels/celar/budget", `{"bytes": 1}`).status() == 404
+    expect lea.put("/levels/cellar/budget", `{"bytes": -1}`).status() == 400
+    expect lea.put("/levels/cellar/budget", `{"bytes": 1}`).status() == 204
+    expect lea.put("/levels/cellar/budget", `{"bytes": 50000}`).status() == 204
+    levels = ann.get("/levels")
+    expect levels.text_at("items.0.verdict") == "over_budget"
+    expect levels.int_at("items.0.over_bytes") == 7830
+    expect levels.text_at("items.1.verdict") == "no_budget"
+    expect levels.json_at("items.1.budget_bytes") == "null"
+
+    _ = machine.post("/builds", game("2").replace("50000", "0"))
+    expect machine.get("/levels/cellar").text_at("verdict") == "within_budget"
   })
 }
