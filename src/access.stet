@@ -140,3 +140,19 @@ Budgets is tables.Shared { name = "budget" }
 
 pub fn budgets() -> sql.Rows<Budgets> { Budgets.rows().read_only() }
 pub fn budgets_to_set(_: Lead) -> sql.Writable<Budgets, sql.Everyone> { Budgets.rows() }
+
+pub type Exceptions {}
+Exceptions is tables.Shared { name = "budget_exception" }
+
+pub Exceptions is row_ids.Table {
+  Key = Int
+  fn column() -> row_ids.Column { Exceptions.whole().ids_in("id") }
+}
+
+pub fn exceptions() -> sql.Rows<Exceptions> { Exceptions.rows().read_only() }
+
+pub fn exceptions_to_request(_: ArtistOrLead) -> sql.Writable<Exceptions, sql.Everyone> {
+  Exceptions.rows().restrict_to("status = 'pending'")
+}
+
+pub fn exceptions_to_decide(_: Lead) -> sql.Writable<Exceptions, sql.Everyone> { Exceptions.rows() }

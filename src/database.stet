@@ -75,5 +75,49 @@ pub Migrations is db.Schema {
           set_by bigint not null references account)
         """,
     ),
+    db.step(
+      "create_budget_exception",
+      """
+        create table budget_exception (
+          id bigserial primary key,
+          level text not null,
+          extra_bytes bigint not null check (extra_bytes > 0),
+          reason text not null,
+          expires_at timestamptz,
+          status text not null,
+          requested_by bigint not null references account,
+          requested_at timestamptz not null default now(),
+          decided_by bigint references account check ((decided_by is null) = (status = 'pending')),
+          decided_at timestamptz,
+          revoked_by bigint references account check ((revoked_by is null) = (status <> 'revoked')),
+          revoked_at timestamptz);
+        create index exception_by_status on budget_exception (status, id)
+        """,
+    ),
+    db_rules.on_insert("exception_starts_pending", "budget_exception", "new.status = 'pending'"),
+    db_rules.on_update(
+      "only_leads_decide",
+      "budget_exception",
+      """
+        exists (select 1 from account
+          where account.id = coalesce(new.revoked_by, new.decided_by) and account.role = 'lead')
+        """,
+    ),
+    db_rules.on_update(
+      "decisions_are_final",
+      "budget_exception",
+      """
+        (old.status = 'pending' and new.status in ('approved', 'rejected'))
+          or (old.status = 'approved' and new.status = 'revoked')
+        """,
+    ),
+    db_rules.on_update(
+      "terms_never_change",
+      "budget_exception",
+      """
+        new.level = old.level and new.extra_bytes = old.extra_bytes
+          and new.expires_at is not distinct from old.expires_at
+        """,
+    ),
   ]
 }

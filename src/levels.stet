@@ -8,6 +8,7 @@ import server/http { SignedIn }
 import server/verbs { Verbs }
 import ./access { Lead, Levels }
 import ./builds { WhichBuild }
+import ./exceptions
 import ./standing { BudgetBytes, Standing, judge }
 
 pub fn add_routes(edit router: http.Router<Text>) {
@@ -25,9 +26,11 @@ fn report(edit tx: Tx, levels: sql.Rows<Levels>) -> List<LevelReport> {
     from {levels} level left join {access.budgets()} budget on budget.level = level.name
     order by level.name
     """)
+  approved = exceptions.approved_by_level(edit tx)
   now = Clock.now()
   rows.map(level => {
-    standing = Flat(judge(level.total_bytes, level.budget_bytes, [], now))
+    terms = approved.get(level.name) else []
+    standing = Flat(judge(level.total_bytes, level.budget_bytes, terms, now))
     LevelReport { name: level.name, total_bytes: level.total_bytes, standing }
   })
 }

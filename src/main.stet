@@ -16,6 +16,7 @@ import ./builds
 import ./contents
 import ./database
 import ./essentials
+import ./exceptions
 import ./inspection
 import ./levels
 
@@ -26,6 +27,7 @@ fn add_routes(edit router: http.Router<Text>) {
   contents.add_routes(edit router)
   advice.add_routes(edit router)
   essentials.add_routes(edit router)
+  exceptions.add_routes(edit router)
   router.health("/healthz", () => true)
 }
 

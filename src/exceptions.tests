@@ -1,0 +1,126 @@
+import keys
+import tasks
+import server/db { Db }
+import server/scenarios { Reply, TestClient, wait }
+import server/test_db
+import ./studio { admin, broken_rule, game, hire, with_server }
+
+with scenarios, Keys, keys.KeyChecks = studio.secrets()
+
+// The cellar is 830 bytes over its budget, and the meadow 600. The artist's account is number 2,
+// and the lead's is 3.
+fn over_budget(scene: fn(TestClient, TestClient)) {
+  with_server(() => {
+    (ann, lea) = (hire("ann", :artist), hire("lea", :lead))
+    _ = hire("machine", :builder).post("/builds", game("1"))
+    for level in ["cellar", "meadow"] { _ = lea.put("/levels/{level}/budget", `{"bytes": 57000}`) }
+    scene(ann, lea)
+  })
+}
+
+fn ask(
+  client: TestClient,
+  extra_bytes: ExtraBytes,
+  expires_at: Moment? = none,
+  level: Str = "cellar",
+) -> Reply {
+  new = NewException { level, extra_bytes, reason: "For the demo.", expires_at }
+  client.post("/exceptions", json.encode(new))
+}
+
+fn over_by(client: TestClient) -> Int { client.get("/levels/cellar").int_at("over_bytes") }
+
+test "an exception counts for its own level, from a lead's approval until it's revoked" {
+  over_budget((ann, lea) => {
+    id = ask(ann, 830).int_at("id")
+    for other in [ann, admin(), hire("robot", :builder)] {
+      for step in ["approve", "reject", "revoke"] {
+        expect other.post("/exceptions/{id}/{step}", "").status() == 403
+      }
+    }
+
+    expect lea.post("/exceptions/{id}/revoke", "").status() == 409
+    expect over_by(ann) == 830
+
+    expect lea.post("/exceptions/{id}/approve", "").int_at("decided_by") == 3
+    expect ann.get("/levels/cellar").text_at("verdict") == "within_exceptions"
+    expect ann.get("/levels/meadow").int_at("over_bytes") == 600
+
+    expect lea.post("/exceptions/{id}/revoke", "").int_at("revoked_by") == 3
+    expect lea.post("/exceptions/{id}/approve", "").status() == 409
+    expect over_by(ann) == 830
+  })
+}
+
+test "approved exceptions add up, and a rejected one stays rejected" {
+  over_budget((ann, lea) => {
+    for (bytes, step) in [(800, "approve"), (20, "approve"), (5, "reject")] {
+      id = ask(ann, bytes).int_at("id")
+      expect lea.post("/exceptions/{id}/{step}", "").status() == 200
+      expect lea.post("/exceptions/{id}/approve", "").status() == 409
+    }
+
+    expect over_by(ann) == 10
+    expect ann.get("/exceptions?status=approved&level=cellar").int_at("items.size") == 2
+    expect ann.get("/exceptions?level=meadow").int_at("items.size") == 0
+    expect ask(ann, 1, level: "celar").status() == 404
+  })
+}
+
+test "an expired exception allows nothing, and can't be asked for or approved" {
+  over_budget((ann, lea) => {
+    end = Clock.now() + 1m
+    (first, second) = (ask(ann, 830, end).int_at("id"), ask(ann, 830, end).int_at("id"))
+    _ = lea.post("/exceptions/{first}/approve", "")
+    expect over_by(ann) == 0
+
+    wait(1m)
+    expect over_by(ann) == 830
+    expect lea.post("/exceptions/{second}/approve", "").text_at("code") == "expired"
+    expect ask(ann, 830, end).status() == 400
+  })
+}
+
+test "when two leads decide at once, only one decision stands" {
+  over_budget((ann, lea) => {
+    id = ask(ann, 830).int_at("id")
+    (leads, steps) = ([lea, hire("lou", :lead)], ["approve", "reject"])
+    statuses = tasks.map_index(2, at => leads[at].post("/exceptions/{id}/{steps[at]}", "").status())
+    expect statuses.sorted() == [200, 409]
+    expect over_by(ann) == if statuses[0] == 200 { 0 } else { 830 }
+  })
+}
+
+test "a retry doesn't ask twice, even if a reply is lost" {
+  over_budget((ann, _) => {
+    retrying = ann.with_header("idempotency-key", "k")
+    _ = simulate(only: [:lost_reply], () => ask(retrying, 830))
+    expect ask(retrying, 830).status() == 201
+    expect ann.get("/exceptions").int_at("items.size") == 1
+  })
+}
+
+test "the database refuses an approval that no lead gave" {
+  over_budget((ann, lea) => {
+    id = ask(ann, 830).int_at("id")
+    with db.Pool = db.new_pool(), Db = test_db.of_scene() {
+      expect broken_rule(() => db.execute("""
+        update budget_exception set status = 'approved', decided_by = 2
+        """))
+        == "only_leads_decide"
+      expect broken_rule(() => db.execute("""
+        update budget_exception set status = 'approved', decided_by = 3, extra_bytes = 9999
+        """))
+        == "terms_never_change"
+      expect broken_rule(() => db.execute("""
+        insert into budget_exception (level, extra_bytes, reason, status, requested_by, decided_by)
+        values ('cellar', 1, '', 'approved', 2, 2)
+        """))
+        == "exception_starts_pending"
+
+      _ = lea.post("/exceptions/{id}/reject", "")
+      expect broken_rule(() => db.execute("update budget_exception set status = 'approved'"))
+        == "decisions_are_final"
+    }
+  })
+}
