@@ -8,19 +8,28 @@ pub type AssetBytes = Int where 0 <= it <= 1 << 40
 // Loading `from` loads `to`.
 pub data Reference { from: Size, to: Size, is_essential: Bool = false }
 
+// A reference's position and its target, kept together so that a walk reads less memory.
+data Exit { at: Size, to: Size }
+
 pub type AssetGraph {
   pub readonly sizes: List<AssetBytes>,
   pub readonly references: List<Reference>,
-  outgoing: List<List<Size>>,  // The references that each asset makes.
+  outgoing: List<List<Exit>>,  // The references that each asset makes.
 }
   claim @outgoing.size == @sizes.size
   claim every reference in @references {
     reference.from < @sizes.size and reference.to < @sizes.size
   }
-  claim every at, reference in @references { @outgoing[reference.from].has(at) }
-  claim every asset, made in @outgoing {
-    every at in made { at < @references.size and @references[at].from == asset }
+  claim every at, reference in @references {
+    @outgoing[reference.from].has(Exit { at, to: reference.to })
   }
+  claim every asset, made in @outgoing {
+    every exit in made { exit.leaves(asset, @references) }
+  }
+
+spec fn Exit.leaves(self, asset: Int, references: [Reference]) -> Bool {
+  @at < references.size and references[@at].from == asset and references[@at].to == @to
+}
 
 pub fn AssetGraph.new(
   take sizes: List<AssetBytes>,
@@ -29,22 +38,25 @@ pub fn AssetGraph.new(
   require references.all(reference => reference.from < sizes.size and reference.to < sizes.size)
   claim result.sizes == old sizes and result.references == old references
 
-  var outgoing = List.filled(sizes.size, List<Size>())
+  var outgoing = List.filled(sizes.size, List<Exit>())
   for at, reference in references {
     invariant outgoing.size == sizes.size
-    invariant every done in 0..at { outgoing[references[done].from].has(done) }
-    invariant every asset, made in outgoing {
-      every done in made { done < at and references[done].from == asset }
+    invariant every done in 0..at {
+      outgoing[references[done].from].has(Exit { at: done, to: references[done].to })
     }
 
-    outgoing[reference.from].push(at)
+    invariant every asset, made in outgoing {
+      every exit in made { exit.leaves(asset, references) }
+    }
+
+    outgoing[reference.from].push(Exit { at, to: reference.to })
   }
 
   AssetGraph { sizes, references, outgoing }
 }
 
 pub fn AssetGraph.find_reference(self, from: Size, to: Size) -> Size? {
-  @outgoing[from].first_where(at => @references[at].to == to)
+  @outgoing[from].first_where(exit => exit.to == to)?.at
 }
 
 // ## What it means to be loaded
@@ -86,25 +98,34 @@ pub fn AssetGraph.loaded(self, roots: [Size], cut: Set<Size>) -> List<Bool> {
   claim result.size == @sizes.size
   claim every asset in 0..@sizes.size { result[asset] == @loads(roots, cut, asset) }
 
-  var is_loaded = List.filled(@sizes.size, false), pending = copy roots
-  prove every root in roots { @loads(roots, cut, root) } by { loads_root(self, roots, cut, root) }
-  while pending.pop() is some(asset) {
-    invariant is_loaded.size == @sizes.size
-    invariant every next in pending { next < @sizes.size and @loads(roots, cut, next) }
-    invariant every done in 0..@sizes.size {
-      if is_loaded[done] { @loads(roots, cut, done) }
+  var is_loaded = List.filled(@sizes.size, false), found = List<Size>(), followed = 0
+  for count, root in roots {
+    invariant @is_sound(roots, cut, is_loaded, found)
+    invariant every done in roots[..count] { is_loaded[done] }
+
+    proof loads_root(self, roots, cut, root)
+    visit(root, edit is_loaded, edit found)
+  }
+
+  while followed < found.size {
+    invariant 0 <= followed <= found.size and @is_sound(roots, cut, is_loaded, found)
+    invariant every root in roots { is_loaded[root] }
+    invariant every done in 0..followed { @is_followed(found[done], cut, is_loaded) }
+
+    asset = found[followed]
+    for count, exit in @outgoing[asset] {
+      invariant followed < found.size and found[followed] == asset
+      invariant @is_sound(roots, cut, is_loaded, found)
+      invariant every root in roots { is_loaded[root] }
+      invariant every done in 0..followed { @is_followed(found[done], cut, is_loaded) }
+      invariant every done in @outgoing[asset][..count] { cut.has(done.at) or is_loaded[done.to] }
+
+      if is_loaded[exit.to] or cut.has(exit.at) { continue }
+      proof loads_target(self, roots, cut, exit.at)
+      visit(exit.to, edit is_loaded, edit found)
     }
 
-    invariant every root in roots { is_loaded[root] or pending.has(root) }
-    invariant every at, reference in @references {
-      if is_loaded[reference.from] and not cut.has(at) {
-        is_loaded[reference.to] or pending.has(reference.to)
-      }
-    }
-
-    if is_loaded[asset] { continue }
-    is_loaded[asset] = true
-    @push_targets(roots, cut, asset, edit pending)
+    followed += 1
   }
 
   prove every chain: Chain {
@@ -118,33 +139,9 @@ pub fn AssetGraph.loaded(self, roots: [Size], cut: Set<Size>) -> List<Bool> {
   is_loaded
 }
 
-// Adds what a loaded asset refers to. Only the claims need `roots`.
-fn AssetGraph.push_targets(
-  self,
-  roots: [Size],
-  cut: Set<Size>,
-  asset: Size,
-  edit pending: List<Size>,
-) {
-  proved require asset < @sizes.size and @loads(roots, cut, asset)
-  proved require every next in pending { next < @sizes.size and @loads(roots, cut, next) }
-  claim every next in pending { next < @sizes.size and @loads(roots, cut, next) }
-  claim every next in old pending { pending.has(next) }
-  claim every at, reference in @references {
-    if reference.from == asset and not cut.has(at) { pending.has(reference.to) }
-  }
-
-  for count, at in @outgoing[asset] {
-    invariant every next in pending { next < @sizes.size and @loads(roots, cut, next) }
-    invariant every next in old pending { pending.has(next) }
-    invariant every done in @outgoing[asset][..count] {
-      cut.has(done) or pending.has(@references[done].to)
-    }
-
-    if cut.has(at) { continue }
-    proof loads_target(self, roots, cut, at)
-    pending.push(@references[at].to)
-  }
+fn visit(asset: Size, edit is_loaded: List<Bool>, edit found: List<Size>) {
+  is_loaded[asset] = true
+  found.push(asset)
 }
 
 pub fn AssetGraph.total_bytes(self, roots: [Size], cut: Set<Size>) -> Int {

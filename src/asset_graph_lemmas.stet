@@ -21,6 +21,28 @@ proof fn loads_target(assets: AssetGraph, roots: [Size], cut: Set<Size>, at: Siz
   }
 }
 
+// The assets that have been found are just those that are marked, and each really is loaded.
+spec fn AssetGraph.is_sound(
+  self,
+  roots: [Size],
+  cut: Set<Size>,
+  marks: [Bool],
+  found: [Size],
+) -> Bool {
+  marks.size == @sizes.size
+    and (every asset in found { asset < marks.size and marks[asset] })
+    and every asset in 0..marks.size {
+      if marks[asset] { found.has(asset) and @loads(roots, cut, asset) }
+    }
+}
+
+// All that the asset refers to is marked.
+spec fn AssetGraph.is_followed(self, asset: Int, cut: Set<Size>, marks: [Bool]) -> Bool {
+  marks.size == @sizes.size and every at, reference in @references {
+    if reference.from == asset and not cut.has(at) { marks[reference.to] }
+  }
+}
+
 // The marks cover the roots, and no reference that's followed leads out of them.
 spec fn AssetGraph.is_closed(self, roots: [Size], cut: Set<Size>, marks: [Bool]) -> Bool {
   marks.size == @sizes.size
