@@ -1,5 +1,6 @@
 import keys
 import server/scenarios { anonymous, kill, start }
+import ./names { LevelName }
 import ./studio { admin, game, hire, with_server }
 
 with scenarios, Keys, keys.KeyChecks = studio.secrets()
@@ -26,11 +27,37 @@ test "levels come from the latest build, unless another is asked for" {
   })
 }
 
-test "a level's name may have slashes and spaces" {
+test "a level's name may have slashes, spaces and punctuation" {
+  name = each("/Game/Maps/Wine Cellar", `a;b\c?d#e%2F+é`)
   with_server(() => {
     machine = hire("machine", :builder)
-    _ = machine.post("/builds", game("1").replace("cellar", "/Game/Maps/Wine Cellar"))
-    expect machine.get("/levels/%2FGame%2FMaps%2FWine%20Cellar").int_at("total_bytes") == 57_830
+    _ = machine.post("/builds", game("1").replace(`"cellar"`, json.quote(name)))
+    for page in ["", "/cuts"] {
+      expect machine.get("/levels/{name.percent_encode()}{page}").int_at("total_bytes") == 57_830
+    }
+  })
+}
+
+test "every level that's accepted can be asked about" {
+  pieces: List<Str> = ["", ".", "..", "/", `\`, ";", "%2e", " "]
+  var accepted = Set<Text>()
+  for a in pieces {
+    for b in pieces {
+      for c in pieces {
+        if LevelName.of("{a}{b}{c}") is some(name) { accepted.add(name) }
+      }
+    }
+  }
+
+  with_server(() => {
+    machine = hire("machine", :builder)
+    levels = accepted.map(name => `{"roots": [], "name": ` + json.quote(name) + "},").join("")
+    expect machine.post("/builds", game("1").replace(`"levels": [`, `"levels": [` + levels))
+        .status()
+      == 201
+    lost = accepted.keys()
+      .filter(name => machine.get("/levels/{name.percent_encode()}/cuts").status() != 200)
+    expect lost == []
   })
 }
 

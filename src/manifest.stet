@@ -8,6 +8,9 @@ const max_assets = 250_000
 const max_references = 1_000_000
 const max_levels = 500
 
+// Each question about a level reads all of its build's paths, which takes several times their size.
+const max_path_mib = 64
+
 type Label = Text where 1 <= it.char_count() <= 200
 
 data ListedAsset { path: AssetPath, bytes: AssetBytes }
@@ -46,6 +49,10 @@ fn unknown_asset(field: Str) -> error.Error { invalid(field, "isn't one of the b
 
 // Fails with 400 if a name is repeated or unknown, since any total would then be a guess.
 pub fn Manifest.resolve(self) -> Build {
+  if @assets.sum(asset => asset.path.size) > max_path_mib << 20 {
+    fail invalid("assets", "has paths of over {max_path_mib} MiB in all")
+  }
+
   var paths = Set<Text>()
   for at, asset in @assets {
     if not paths.add(asset.path) { fail invalid("assets[{at}].path", "is listed twice") }

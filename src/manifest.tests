@@ -43,3 +43,18 @@ test "a size that's out of range is refused" {
   asset = json.object().put("path", "room").put("bytes", bytes).finish()
   expect resolved(assets: asset) fails json.Error { path: "assets[0].bytes", .. }
 }
+
+test "a build's paths have a limit in all" {
+  assets =
+    List.filled_by(67_109, at => ListedAsset { path: at.zero_pad(9) + "x".repeat(991), bytes: 1 })
+  var manifest = Manifest { label: "1", assets, references: [], levels: [] }
+  expect manifest.resolve() fails error.Error { status: 400, .. }
+
+  _ = manifest.assets.pop()
+  expect manifest.resolve().paths.size == 67_108
+}
+
+test "a level that no URL could name is refused" {
+  level = one_level.replace("cellar", each("", ".", "..", "../up", `a\tb`))
+  expect resolved(levels: level) fails json.Error { path: "levels[0].name", .. }
+}

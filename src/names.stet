@@ -5,10 +5,17 @@ import json { Json }
 
 pub type AssetPath = Text where 1 <= it.size <= 1000
 
-// A level's name goes in a URL, where "." and ".." would name something else.
+const separators = ascii_set(`/\;`)
+
+// The server refuses any other name in a path, even if it's percent-encoded.
+fn fits_in_url(name: Str) -> Bool {
+  name.split_in(separators).all(part => part != "." and part != "..")
+    and name.bytes.all(byte => byte >= ' ' and byte != 0x7f)
+}
+
 pub type LevelName = Text
-  where 1 <= it.size <= 1000 and it != "." and it != "..",
-    "must be 1 to 1000 bytes, and not just one or two dots"
+  where 1 <= it.size <= 1000 and fits_in_url(it),
+    "must be 1 to 1000 bytes, with no control characters, and no . or .. as a part"
 
 // A reference, by the paths of its two assets.
 pub data Link { from: AssetPath, to: AssetPath }
