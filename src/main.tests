@@ -1,0 +1,50 @@
+// These find each route by themselves, so they cover routes that are added later.
+import json
+import server/access_test { Customer }
+import server/request_search
+import server/scenarios
+import server/test_db
+import ./studio { game, hire, with_server }
+
+with scenarios, Keys, keys.KeyChecks = studio.secrets()
+
+fn set_up_team(name: Str) -> Customer {
+  lead = hire("{name} lead", :lead)
+  artist = hire("{name} artist", :artist)
+  machine = hire("{name} machine", :builder)
+
+  // The teams share a studio, so each has a painting of its own to mark.
+  _ = machine.post("/builds", game(name).replace("painting", name))
+  mark = json.object().put("from", "room").put("to", name).put("reason", name).finish()
+  _ = artist.post("/essentials", mark)
+  _ = lead.put("/levels/cellar/budget", `{"bytes": 57000}`)
+  for page in ["", "/assets", "/cuts", "/why?asset=bark"] { _ = artist.get("/levels/cellar{page}") }
+  _ = artist.post("/levels/cellar/preview", `{"cuts": [{"from": "forest", "to": "oak"}]}`)
+
+  wish = json.object().put("level", "cellar").put("extra_bytes", 9).put("reason", name).finish()
+  _ = lead.post("/exceptions/{artist.post("/exceptions", wish).int_at("id")}/approve", "")
+  _ = artist.post("/exceptions", wish)
+  Customer {
+    people: [lead, artist, machine],
+    never_changes: [
+      ([artist, machine], "select * from budget"),
+      ([artist, machine], "select * from budget_exception where status <> 'pending'"),
+      ([artist, lead], "select * from build"),
+      ([machine], "select * from essential"),
+      ([artist, lead, machine], "select id, name, role, token_hash::text from account"),
+    ],
+  }
+}
+
+test "no route lets a role change what isn't its own" {
+  set_time_limit(5m)
+  access_test.run(with_server, set_up_team, read_rows: test_db.rows, except: [
+    :shared("/*"),
+    :untested("/accounts/*"),  // Only the admin can call these, as accounts.tests shows.
+  ])
+}
+
+test "no request panics or breaks one of the database's rules" (seed: request_search.Seed) {
+  set_time_limit(5m)
+  request_search.run(with_server, seed, set_up_team)
+}
