@@ -13,3 +13,17 @@
 5. An asset is said to be held only through another just when every way to it goes through that other.
 6. A level gets more than its budget only by an exception that a lead approved, and that still stands.
 7. A build is kept whole or not at all, and never changes.
+
+## Other rules
+- One service holds one game, for one kind of headset. The latest build is the one whose upload was saved last.
+- Paths and levels' names are compared byte for byte. Marks, budgets and exceptions go by those, so a rename leaves them behind.
+- An older build is shown with today's marks, budgets and exceptions.
+- Builds are kept until the build machine deletes them.
+- An upload that repeats an asset or a level, or names an asset that it doesn't list, is refused whole.
+- A level's name has to fit in a URL, so it has no control characters, and no `.` or `..` as a part between `/`, `\` or `;`.
+- All of one asset's mentions of another are one reference. It's essential if any of them is, and deferred only if all are.
+- A deferred reference isn't kept, so it isn't counted, and can't be marked or previewed.
+- A cut that frees nothing isn't suggested, and nor is dropping one of a level's roots. Ties keep the order of the upload.
+- A mark protects that one reference. A cut further up may still unload both of its assets, and a preview may include it.
+- A mark, a budget or an exception is refused unless the build has that reference or level.
+- A level's approved exceptions add up, and stay when its budget changes. One that has expired is still listed as approved, but allows nothing.

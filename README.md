@@ -1,3 +1,76 @@
 # What Keeps It Loaded
 
 An HTTP service that follows the references among a game's assets, and shows how much memory cutting any one of them would really free. It keeps its data in Postgres.
+
+## Running it
+Postgres 14 or later has to be installed. This builds the server and runs it at http://127.0.0.1:8080, on a development database:
+
+    export ADMIN_TOKEN=$(openssl rand -hex 16)
+    stet run
+
+`stet release` builds one for the database that `DATABASE_URL` names. `HOST` and `PORT` say where it listens, and `HOSTS` lists the names that it answers to.
+
+## A first look
+In [sample-build.json](sample-build.json), a painting in the cellar drags in a forest. In a shell with the same `ADMIN_TOKEN`:
+
+    api() { token=$1 route=$2; shift 2; curl -s "127.0.0.1:8080$route" -H "Authorization: Bearer $token" "$@"; }
+    hire() { api "$ADMIN_TOKEN" /accounts --json "{\"name\": \"$1\", \"role\": \"$2\"}" | cut -d'"' -f6; }
+    MACHINE=$(hire machine builder) ANN=$(hire ann artist) LEA=$(hire lea lead)
+
+    api $MACHINE /builds --json @sample-build.json
+    api $ANN '/levels/cellar/cuts?limit=1'
+    # {"build":1,"total_bytes":57830,"items":[{"from":"room","to":"painting","freed_bytes":57120}]}
+
+    # Alone these free 3,000 and 4,000 bytes. Together they also free the bark that the trees share.
+    api $ANN /levels/cellar/preview --json '{"cuts": [{"from": "forest", "to": "oak"}, {"from": "forest", "to": "pine"}]}'
+    # {"build":1,"total_bytes":57830,"freed_bytes":57000,"remaining_bytes":830}
+
+    api $LEA /levels/cellar/budget -X PUT --json '{"bytes": 50000}'
+    api $ANN /exceptions --json '{"level": "cellar", "extra_bytes": 8000, "reason": "Until the demo"}'
+    api $LEA /exceptions/1/approve -X POST
+    api $MACHINE /levels/cellar
+    # {"build":1,"name":"cellar","total_bytes":57830,"budget_bytes":50000,"exception_bytes":8000,"over_bytes":0,"verdict":"within_exceptions"}
+
+## A build
+An upload is a whole picture of the game, with a `label` that no other build has.
+- Each of its `assets` has a `path`, and its size in memory as `bytes`.
+- Each of its `references` goes `from` one path `to` another. With `"essential": true` it's never suggested. With `"deferred": true` the game loads it later, so it isn't followed. Loading a reference later thus frees the same bytes as cutting it.
+- Each of its `levels` has a `name`, and the `roots` that it starts from.
+
+A build may have 250,000 assets, a million references and 500 levels, in 192 MiB of JSON. A path or a level's name may have 1,000 bytes, and the assets' paths 64 MiB in all. A size, a budget or an exception is at most 1 TiB. On a build of the largest size, whose every level loaded everything, an upload took 19 s, 100 suggestions took 4 s, and the server's memory peaked at 1 GB.
+
+## Routes
+All but `GET /healthz` need a bearer token. A route that looks at a build uses the latest, or the one in `?build=ID`. The lists of accounts, builds, essentials and exceptions are paged: pass a reply's `next` as `?after=`.
+
+| Route | Who | What it does |
+|-|-|-|
+| `GET /levels`, `GET /levels/NAME` | anyone | Totals, each with a `verdict` of `no_budget`, `within_budget`, `within_exceptions` or `over_budget` |
+| `GET /levels/NAME/assets` | anyone | All that the level loads, by `?offset=` and `?limit=`. Each asset has the nearest other that it's `held_only_through`, and its `held_bytes`, which is what would go with it. `?only_through=PATH` lists those held only through that asset |
+| `GET /levels/NAME/why?asset=PATH` | anyone | A shortest chain of references to an asset |
+| `GET /levels/NAME/cuts` | anyone | The best 20 references to cut or load later, or up to `?limit=100`. Each is measured alone, so don't add them up |
+| `POST /levels/NAME/preview` | anyone | What up to 1,000 `cuts` would free together. It saves nothing |
+| `PUT /levels/NAME/budget` | lead | Sets the budget's `bytes` |
+| `GET /exceptions` | anyone | Newest first, by `?level=` and `?status=` |
+| `POST /exceptions` | artist, lead | Asks for `extra_bytes` for a `level`, with a `reason` and perhaps an `expires_at` |
+| `POST /exceptions/ID/approve`, `/reject`, `/revoke` | lead | Decides a pending exception, or ends an approved one |
+| `GET /essentials` | anyone | The references that people have marked essential |
+| `POST /essentials` | artist, lead | Marks one, by `from`, `to` and `reason` |
+| `DELETE /essentials/ID` | lead | Takes a mark away |
+| `GET /builds` | anyone | Newest first |
+| `POST /builds`, `DELETE /builds/ID` | builder | Uploads a build, or deletes one |
+| `GET /accounts`, `POST /accounts` | admin | Lists accounts, or adds one by `name` and `role` and shows its token once |
+| `POST /accounts/ID/token`, `DELETE /accounts/ID/token` | admin | Replaces or revokes a token |
+
+## What's proved, and what's tested
+Proved, for every graph:
+- A level's total is the sum of just the assets that some chain of references leads to from its roots, each once (src/asset_graph.stet).
+- The bytes in a suggestion or a preview are exactly the drop in that total. A suggestion never promises less than nothing, or more than the total (src/cuts.stet).
+- No suggestion is a reference that the graph calls essential, or one among the marks that were read for it (src/cuts.stet).
+- A level is over budget just when its total passes its budget plus those of the exceptions found for it that are approved and haven't expired (src/standing.stet).
+
+Checked by the database on every write: a build's rows are never updated, and an exception starts as pending, keeps its terms, and is decided once, in a lead's name.
+
+Only tested:
+- That no better cut is left out, and which assets are held only through which. These are compared with a plain model that tries every cut.
+- All that feeds the proved functions or sends their answers: turning an upload into a graph, storing it and its totals and reading them back, finding a preview's references by their paths, and finding a level's marks, budget and exceptions.
+- The chains, who may do what, and that an upload is whole or absent after a crash.
