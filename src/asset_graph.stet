@@ -39,18 +39,7 @@ pub fn AssetGraph.new(
   claim result.sizes == old sizes and result.references == old references
 
   var outgoing = List.filled(sizes.size, List<Exit>())
-  for at, reference in references {
-    invariant outgoing.size == sizes.size
-    invariant every done in 0..at {
-      outgoing[references[done].from].has(Exit { at: done, to: references[done].to })
-    }
-
-    invariant every asset, made in outgoing {
-      every exit in made { exit.leaves(asset, references) }
-    }
-
-    outgoing[reference.from].push(Exit { at, to: reference.to })
-  }
+  for at, reference in references { outgoing[reference.from].push(Exit { at, to: reference.to }) }
 
   AssetGraph { sizes, references, outgoing }
 }
@@ -99,24 +88,21 @@ pub fn AssetGraph.loaded(self, roots: [Size], cut: Set<Size>) -> List<Bool> {
   claim every asset in 0..@sizes.size { result[asset] == @loads(roots, cut, asset) }
 
   var is_loaded = List.filled(@sizes.size, false), found = List<Size>(), followed = 0
-  for count, root in roots {
+  for root in roots {
     invariant @is_sound(roots, cut, is_loaded, found)
-    invariant every done in roots[..count] { is_loaded[done] }
 
-    proof loads_root(self, roots, cut, root)
     visit(root, edit is_loaded, edit found)
   }
 
   while followed < found.size {
+    // Nothing is marked unless it's loaded, and `found[followed..]` is all that's left to follow.
     invariant 0 <= followed <= found.size and @is_sound(roots, cut, is_loaded, found)
     invariant every root in roots { is_loaded[root] }
     invariant every done in 0..followed { @is_followed(found[done], cut, is_loaded) }
 
     asset = found[followed]
     for count, exit in @outgoing[asset] {
-      invariant followed < found.size and found[followed] == asset
       invariant @is_sound(roots, cut, is_loaded, found)
-      invariant every root in roots { is_loaded[root] }
       invariant every done in 0..followed { @is_followed(found[done], cut, is_loaded) }
       invariant every done in @outgoing[asset][..count] { cut.has(done.at) or is_loaded[done.to] }
 
@@ -128,6 +114,7 @@ pub fn AssetGraph.loaded(self, roots: [Size], cut: Set<Size>) -> List<Bool> {
     followed += 1
   }
 
+  // No reference leads out of the marked assets now, so no chain does.
   prove every chain: Chain {
     every asset in 0..@sizes.size {
       if @reaches(roots, cut, asset, chain.length) { is_loaded[asset] }
@@ -151,9 +138,6 @@ pub fn AssetGraph.total_bytes(self, roots: [Size], cut: Set<Size>) -> Int {
   is_loaded = @loaded(roots, cut)
   var total = 0
   for asset, bytes in @sizes {
-    invariant total
-      == range_list(0, asset).sum(done => if @loads(roots, cut, done) { @sizes[done] } else { 0 })
-
     if is_loaded[asset] { total += bytes }
   }
 

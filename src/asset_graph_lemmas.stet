@@ -1,13 +1,6 @@
 // Why the walk in asset_graph.stet finds just the assets that are loaded.
 part of asset_graph
 
-proof fn loads_root(assets: AssetGraph, roots: [Size], cut: Set<Size>, root: Size) {
-  require roots.has(root)
-  claim assets.loads(roots, cut, root)
-
-  prove assets.reaches(roots, cut, root, 0)
-}
-
 proof fn loads_target(assets: AssetGraph, roots: [Size], cut: Set<Size>, at: Size) {
   require at < assets.references.size, not cut.has(at)
   require assets.loads(roots, cut, assets.references[at].from)

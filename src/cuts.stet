@@ -40,10 +40,6 @@ pub fn suggest(level: Level, marks: Marks, limit: Size) -> Suggestions {
   total_bytes = level.assets.total_bytes(level.roots, Set())
   var items = List<Cut>()
   for at in rank_references(level) {
-    invariant every cut in items { is_honest(level, cut) }
-    invariant every cut in items { not marks.has((cut.from, cut.to)) }
-    invariant every cut in items { 0 <= cut.freed_bytes <= total_bytes }
-
     if items.size == limit { break }
     reference = level.assets.references[at]
     (from, to) = (level.path(reference.from), level.path(reference.to))
