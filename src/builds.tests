@@ -1,7 +1,7 @@
 import keys
 import tasks
 import server/db { Db }
-import server/scenarios { kill, start }
+import server/scenarios { kill, start, wait }
 import server/test_db
 import ./studio { admin, broken_rule, game, hire, with_server }
 
@@ -67,6 +67,25 @@ test "a build is kept whole or not at all, and once however often it's retried" 
     counts = stored()
     expect counts == ["0", "0", "0"] or counts == ["1", "1", "2"]
 
+    wait(30s)  // The dead server's hold on the key has to lapse.
+    expect machine.post("/builds", game("1")).status() == 201
+    expect stored() == ["1", "1", "2"]
+  })
+}
+
+test "a retry is told to wait while a dead server's hold on its key lasts" {
+  with_server(() => {
+    machine = hire("machine", :builder).with_header("idempotency-key", "k")
+    _ = simulate(
+      replay: "stalled(sql_reply, 5), outage(sql, 4)",
+      () => machine.post("/builds", game("1")),
+    )
+    kill()
+    start([])
+    early = machine.post("/builds", game("1"))
+    expect early.status() == 503 and early.header("retry-after") == "1"
+
+    wait(1s)
     expect machine.post("/builds", game("1")).status() == 201
     expect stored() == ["1", "1", "2"]
   })
