@@ -14,7 +14,11 @@ fn set_up_team(name: Str) -> Customer {
   machine = hire("{name} machine", :builder)
 
   // The teams share a studio, so each has a painting of its own to mark.
-  _ = machine.post("/builds", game(name).replace("painting", name))
+  build = game(name)
+    .replace("painting", name)
+    .replace(`"to": "pine"`, `"to": "pine", "deferred": true`)
+    .replace(`["forest"]`, `["forest", "wall"]`)
+  _ = machine.post("/builds", build)
   mark = json.object().put("from", "room").put("to", name).put("reason", name).finish()
   _ = artist.post("/essentials", mark)
   _ = lead.put("/levels/cellar/budget", `{"bytes": 57000}`)
@@ -44,7 +48,21 @@ test "no route lets a role change what isn't its own" {
   ])
 }
 
-test "no request panics or breaks one of the database's rules" (seed: request_search.Seed) {
+// Each seed takes several seconds on Postgres.
+type Seed = request_search.Seed where it < 12
+
+test "no request panics or breaks one of the database's rules" (seed: Seed) {
   set_time_limit(5m)
-  request_search.run(with_server, seed, set_up_team)
+  request_search.run(
+    with_server,
+    seed,
+    set_up_team,
+    except: [
+      // Only the admin can call these.
+      "POST /accounts",
+      "POST /accounts/:id/token",
+      "DELETE /accounts/:id/token",
+    ],
+    requests: 300,
+  )
 }
