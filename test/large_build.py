@@ -1,15 +1,20 @@
 #!/usr/bin/env python3
-"""Sends the built server the largest build that it takes, and checks its answers by a plain walk."""
+"""Sends the built server a large build, and checks its answers by a plain walk.
+
+With --largest, the build is the largest that the server takes.
+"""
 import json
 import os
 import random
 import subprocess
+import sys
 import time
 import urllib.error
 import urllib.request
 from concurrent.futures import ThreadPoolExecutor
 
-ASSETS, REFERENCES, LEVELS = 250_000, 1_000_000, 500
+ASSETS = 250_000 if "--largest" in sys.argv else 50_000
+REFERENCES, LEVELS = 4 * ASSETS, 500
 ADMIN_TOKEN = "an admin's token for this script"
 
 
@@ -57,7 +62,7 @@ class Game:
 
     def manifest(self):
         return {
-            "label": "largest",
+            "label": "large",
             "assets": [{"path": path, "bytes": size} for path, size in zip(self.paths, self.sizes)],
             "references": [
                 {**self.link(pair), "essential": self.is_essential(pair)} for pair in self.pairs
