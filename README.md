@@ -37,7 +37,7 @@ An upload is a whole picture of the game, with a `label` that no other build has
 - Each of its `references` goes `from` one path `to` another. With `"essential": true` it's never suggested. With `"deferred": true` the game loads it later, so it isn't followed. Loading a reference later thus frees the same bytes as cutting it.
 - Each of its `levels` has a `name`, and the `roots` that it starts from.
 
-A build may have 250,000 assets, a million references and 500 levels, in 192 MiB of JSON. A path or a level's name may have 1,000 bytes, and the assets' paths 64 MiB in all. A size, a budget or an exception is at most 1 TiB. On a build of the largest size, whose every level loaded everything, an upload took 19 s, 100 suggestions took 4 s, and the server's memory peaked at 1 GB.
+A build may have 250,000 assets, a million references and 500 levels, in 192 MiB of JSON. A path or a level's name may have 1,000 bytes, and the assets' paths 64 MiB in all. A size, a budget or an exception is at most 1 TiB. On a build of the largest size, whose every level loaded everything, an upload took 19 to 26 s, 100 suggestions took 4 to 8 s, and the server's memory peaked at 1 GB.
 
 ## Routes
 All but `GET /healthz` need a bearer token. A route that looks at a build uses the latest, or the one in `?build=ID`. The lists of accounts, builds, essentials and exceptions are paged: pass a reply's `next` as `?after=`. To retry a write safely, send it with an `Idempotency-Key` header.
