@@ -8,6 +8,15 @@ pub type AssetBytes = Int where 0 <= it <= 1 << 40
 // Loading `from` loads `to`.
 pub data Reference { from: Size, to: Size, is_essential: Bool = false }
 
+// No two of these references join the same pair of assets in the same direction.
+pub spec fn has_no_repeats(references: [Reference]) -> Bool {
+  every later in 0..references.size {
+    every at in 0..later {
+      references[at].from != references[later].from or references[at].to != references[later].to
+    }
+  }
+}
+
 // A reference's position and its target, kept together so that a walk reads less memory.
 data Exit { at: Size, to: Size }
 
