@@ -8,6 +8,7 @@ import server/owned
 import server/row_ids { Id }
 import server/verbs { Verbs }
 import ./access { Builder, Builds }
+import ./columns { ReferenceColumns }
 import ./manifest { Build, Manifest }
 
 const upload_options = http.Options {
@@ -47,6 +48,19 @@ fn read_upload(
 
 data LevelRow is Row { build_id: Id<Builds>, name: Text, roots: List<Size>, total_bytes: Int }
 
+fn level_rows(build_id: Id<Builds>, build: Build) -> List<LevelRow> {
+  claim result.size == build.levels.size
+  claim every at, row in result {
+    row.name == build.levels[at].name
+      and row.roots == build.levels[at].roots
+      and row.total_bytes == build.assets.total(row.roots, Set())
+  }
+
+  build.levels.map(level => {
+    LevelRow { build_id, name: level.name, roots: level.roots, total_bytes: level.total_bytes }
+  })
+}
+
 fn save_build(builder: Builder, edit tx: Tx, build: Frozen<Build>) -> Created<BuildSummary> {
   references = build.assets.references
   summary = tx.execute_one<BuildSummary>("""
@@ -56,27 +70,18 @@ fn save_build(builder: Builder, edit tx: Tx, build: Frozen<Build>) -> Created<Bu
     """)
     else fail error.conflict("Another build has that label.", code: "label_taken")
 
+  stored = ReferenceColumns.of(references)
   tx.execute("""
     insert into {access.graphs_to_write(builder)} (build_id, paths, sizes, sources, targets, essential)
     values (
       {summary.id},
       {build.paths}::text[],
       {build.assets.sizes}::bigint[],
-      {references.map(reference => reference.from)}::bigint[],
-      {references.map(reference => reference.to)}::bigint[],
-      {references.map(reference => reference.is_essential)}::boolean[])
+      {stored.sources}::bigint[],
+      {stored.targets}::bigint[],
+      {stored.essential}::boolean[])
     """)
-  _ = tx.insert_all(
-    access.levels_to_write(builder),
-    build.levels.map(level => {
-      LevelRow {
-        build_id: summary.id,
-        name: level.name,
-        roots: level.roots,
-        total_bytes: level.total_bytes,
-      }
-    }),
-  )
+  _ = tx.insert_all(access.levels_to_write(builder), level_rows(summary.id, build))
   Created(summary)
 }
 

@@ -7,8 +7,9 @@ import server/db { Tx }
 import server/http
 import server/row
 import ./access
-import ./asset_graph { AssetBytes, AssetGraph, Reference }
+import ./asset_graph { AssetBytes, AssetGraph }
 import ./builds { WhichBuild }
+import ./columns { ReferenceColumns }
 import ./level { Level }
 
 // For the routes that call `inspect`.
@@ -18,14 +19,7 @@ pub const options = http.Options { memory: 1 << 30, cpu: 60s, time_limit: 2m }
 pub locked port Turns = Semaphore
 pub const max_at_once = 4
 
-data GraphRow is Row {
-  paths: Set<Text>,
-  sizes: List<AssetBytes>,
-  sources: List<Size>,
-  targets: List<Size>,
-  essential: List<Bool>,
-}
-
+data GraphRow is Row { paths: Set<Text>, sizes: List<AssetBytes>, columns: ReferenceColumns }
 data RootsRow is Row { roots: List<Size> }
 data StoredLevel { build: Int, roots: List<Size>, graph: GraphRow }
 
@@ -38,15 +32,7 @@ fn read_level(edit tx: Tx, name: Str, which: WhichBuild) -> StoredLevel {
 }
 
 fn StoredLevel.assemble(self) -> Level {
-  references = List.filled_by(@graph.sources.size, at => {
-    Reference {
-      from: @graph.sources[at],
-      to: @graph.targets[at],
-      is_essential: @graph.essential[at],
-    }
-  })
-
-  assets = AssetGraph(@graph.sizes, references)
+  assets = AssetGraph(@graph.sizes, @graph.columns.references())
   Level { build: @build, paths: @graph.paths, assets, roots: @roots }
 }
 

@@ -39,7 +39,15 @@ pub Manifest is Json
 pub data MeasuredLevel { name: Text, roots: List<Size>, total_bytes: Int }
 
 // An asset's position in `paths` is its position in `assets`.
-pub data Build { label: Text, paths: Set<Text>, assets: AssetGraph, levels: List<MeasuredLevel> }
+pub type Build {
+  pub readonly label: Text,
+  pub readonly paths: Set<Text>,
+  pub readonly assets: AssetGraph,
+  pub readonly levels: List<MeasuredLevel>,
+}
+  // The total that's stored, and that a budget is judged by, is the one that cuts are measured
+  // from.
+  claim every level in @levels { level.total_bytes == @assets.total(level.roots, Set()) }
 
 // ## What an upload means
 
@@ -234,6 +242,9 @@ fn measure_levels(
   claim succeeds
     == (not repeats_a_name(listed) and every level in listed { has_all(paths, level.roots) })
   claim if succeeds { keeps_levels(listed, paths, result) }
+  claim if succeeds {
+    every level in result { level.total_bytes == assets.total(level.roots, Set()) }
+  }
 
   var seen = Set<Text>(), levels = List<MeasuredLevel>()
   for at, level in listed {
