@@ -57,6 +57,28 @@ pub fn AssetGraph.find_reference(self, from: Size, to: Size) -> Size? {
   @outgoing[from].first_where(exit => exit.to == to)?.at
 }
 
+pub fn AssetGraph.repeats_a_pair(self) -> Bool {
+  claim result != has_no_repeats(@references)
+
+  // For the asset in hand, the position of its last reference to each of its targets.
+  var last_to = List.filled(@sizes.size, Size(0))
+  for asset, made in @outgoing {
+    invariant last_to.size == @sizes.size
+    invariant every done in 0..asset { has_distinct_targets(@outgoing[done]) }
+
+    for count, exit in made {
+      invariant last_to.size == @sizes.size
+      invariant every done in made[..count] { made.has(Exit { at: last_to[done.to], to: done.to }) }
+
+      last_to[exit.to] = exit.at
+    }
+
+    if made.any(exit => last_to[exit.to] != exit.at) { return true }
+  }
+
+  false
+}
+
 // ## What it means to be loaded
 // A level starts from its `roots`, and follows every reference but those that are `cut`.
 

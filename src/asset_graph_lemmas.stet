@@ -67,3 +67,9 @@ proof fn cutting_loads_no_more(assets: AssetGraph, roots: [Size], cut: Set<Size>
 
   if steps > 0 { cutting_loads_no_more(assets, roots, cut, steps - 1) }
 }
+
+spec fn has_distinct_targets(exits: [Exit]) -> Bool {
+  every one in exits {
+    every other in exits { one.to != other.to or one.at == other.at }
+  }
+}

@@ -19,10 +19,7 @@ spec fn drop(level: Level, cut: Set<Size>) -> Int {
 // The cut names a reference that the build doesn't call essential, and promises exactly its drop.
 spec fn is_honest(level: Level, cut: Cut) -> Bool {
   any at, reference in level.assets.references {
-    reference.from < level.paths.size
-      and reference.to < level.paths.size
-      and cut.from == level.paths.key_at(reference.from)
-      and cut.to == level.paths.key_at(reference.to)
+    level.names(cut.from, cut.to, reference)
       and not reference.is_essential
       and cut.freed_bytes == drop(level, Set.of([Size(at)]))
   }
@@ -34,10 +31,17 @@ pub fn suggest(level: Level, marks: Marks, limit: Size) -> Suggestions {
   claim every cut in result.items { is_honest(level, cut) }
   claim every cut in result.items { not marks.has((cut.from, cut.to)) }
 
+  // Whichever reference an artist finds by a cut's paths, it isn't an essential one.
+  claim every cut in result.items {
+    every reference in level.assets.references {
+      if reference.is_essential { not level.names(cut.from, cut.to, reference) }
+    }
+  }
+
   // Nobody is told that a cut costs memory, or frees more than the level has.
   claim every cut in result.items { 0 <= cut.freed_bytes <= result.total_bytes }
 
-  total_bytes = level.assets.total_bytes(level.roots, Set())
+  total_bytes = level.total_bytes
   var items = List<Cut>()
   for at in rank_references(level) {
     if items.size == limit { break }
@@ -76,7 +80,7 @@ pub fn preview(level: Level, cut: Set<Size>) -> Preview {
   claim result.remaining_bytes == level.assets.total(level.roots, cut)
   claim result.freed_bytes == drop(level, cut)
 
-  total_bytes = level.assets.total_bytes(level.roots, Set())
+  total_bytes = level.total_bytes
   remaining_bytes = level.assets.total_bytes(level.roots, cut)
   Preview {
     build: level.build,

@@ -3,19 +3,17 @@ import ./model { Asset, Sketch }
 
 // Each asset's path is its number.
 fn numbered(take assets: AssetGraph, take roots: List<Size>) -> Level {
-  Level {
-    build: 1,
-    paths: Set.of(List.filled_by(assets.sizes.size, asset => "{asset}")),
-    assets,
-    roots,
-  }
+  paths = Set.of(List.filled_by(assets.sizes.size, asset => "{asset}"))
+  total_bytes = assets.total_bytes(roots, Set())
+  Level.of(1, paths, assets, roots, total_bytes) else panic("a test's level repeats a pair")
 }
 
 test "the suggestions are the best that trying every cut finds" (
-  sketch: Sketch,
+  drawn: Sketch,
   marked: List<(Asset, Asset)>,
   limit: Asset,
 ) {
+  sketch = drawn.without_repeats()
   var expected = List<Cut>()
   for at, arrow in sketch.arrows {
     freed_bytes = sketch.total() - sketch.without_arrow(at).total()

@@ -20,20 +20,21 @@ pub locked port Turns = Semaphore
 pub const max_at_once = 4
 
 data GraphRow is Row { paths: Set<Text>, sizes: List<AssetBytes>, columns: ReferenceColumns }
-data RootsRow is Row { roots: List<Size> }
-data StoredLevel { build: Int, roots: List<Size>, graph: GraphRow }
+data LevelRow is Row { roots: List<Size>, total_bytes: Int }
+data StoredLevel { build: Int, level: LevelRow, graph: GraphRow }
 
 fn read_level(edit tx: Tx, name: Str, which: WhichBuild) -> StoredLevel {
   build = which.find(edit tx)
-  found = tx.one<RootsRow>("select roots from {access.levels_of(build)} where name = {name}")
+  level = tx.one<LevelRow>("select * from {access.levels_of(build)} where name = {name}")
     else fail builds.no_such_level()
   graph = row.required(tx.one<GraphRow>("select * from {access.graphs()} where build_id = {build}"))
-  StoredLevel { build, roots: found.roots, graph }
+  StoredLevel { build, level, graph }
 }
 
 fn StoredLevel.assemble(self) -> Level {
   assets = AssetGraph(@graph.sizes, @graph.columns.references())
-  Level { build: @build, paths: @graph.paths, assets, roots: @roots }
+  Level.of(@build, @graph.paths, assets, @level.roots, @level.total_bytes)
+    else panic("a stored level is as its upload made it")
 }
 
 pub fn inspect<R: Copy + Owned>(

@@ -31,6 +31,13 @@ pub fn Sketch.without_arrow(self, at: Size) -> Sketch {
   rest
 }
 
+// Keeps the first arrow between each pair of assets.
+pub fn Sketch.without_repeats(self) -> Sketch {
+  var seen = Set<(Int, Int)>(), rest = copy self
+  rest.arrows.retain(arrow => seen.add((arrow.from, arrow.to)))
+  rest
+}
+
 // Keeps adding whatever a loaded asset refers to, as if the `deleted` asset didn't exist.
 pub fn Sketch.loaded(self, deleted: Int? = none) -> Set<Int> {
   var loaded = Set<Int>()
