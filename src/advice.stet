@@ -42,5 +42,5 @@ fn preview_cuts(
   which: WhichBuild,
   plan: Plan,
 ) -> Preview {
-  inspect(request, name.text, which, level => cuts.preview(level, level.find_references(plan.cuts)))
+  inspect(request, name.text, which, level => cuts.preview(level, plan.cuts))
 }

@@ -54,6 +54,12 @@ pub fn AssetGraph.new(
 }
 
 pub fn AssetGraph.find_reference(self, from: Size, to: Size) -> Size? {
+  require from < @sizes.size
+  claim match result {
+    some(at) => at < @references.size and @references[at].from == from and @references[at].to == to
+    none => every reference in @references { reference.from != from or reference.to != to }
+  }
+
   @outgoing[from].first_where(exit => exit.to == to)?.at
 }
 

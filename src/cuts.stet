@@ -3,6 +3,7 @@ import json { Json }
 import ./asset_graph
 import ./holders { Holders }
 import ./level { Level }
+import ./names { Link }
 
 pub data Cut { from: Text, to: Text, freed_bytes: Int }
 pub data Suggestions { build: Int, total_bytes: Int, items: List<Cut> }
@@ -74,12 +75,19 @@ fn rank_references(level: Level) -> List<Size> {
 pub data Preview { build: Int, total_bytes: Int, freed_bytes: Int, remaining_bytes: Int }
 pub Preview is Json
 
-// What cutting all of these references together would do.
-pub fn preview(level: Level, cut: Set<Size>) -> Preview {
-  claim result.total_bytes == level.assets.total(level.roots, Set())
-  claim result.remaining_bytes == level.assets.total(level.roots, cut)
-  claim result.freed_bytes == drop(level, cut)
+// What cutting all of these references together would do. Fails with 404 if one isn't in the build.
+pub fn preview(level: Level, links: [Link]) -> Preview {
+  claim succeeds == every link in links { level.has_reference(link) }
+  claim if succeeds { result.total_bytes == level.assets.total(level.roots, Set()) }
+  claim if succeeds {
+    any cut: Set<Size> {
+      level.is_named_by(links, cut)
+        and result.remaining_bytes == level.assets.total(level.roots, cut)
+        and result.freed_bytes == drop(level, cut)
+    }
+  }
 
+  cut = level.find_references(links)
   total_bytes = level.total_bytes
   remaining_bytes = level.assets.total_bytes(level.roots, cut)
   Preview {

@@ -42,13 +42,37 @@ pub fn Level.find_asset(self, path: Str) -> Size {
 
 pub fn no_such_reference() -> error.Error { error.not_found("The build has no such reference.") }
 
+pub spec fn Level.has_reference(self, link: Link) -> Bool {
+  any reference in @assets.references { @names(link.from, link.to, reference) }
+}
+
+// The set has the position of every reference that one of the links names, and nothing else.
+pub spec fn Level.is_named_by(self, links: [Link], positions: Set<Size>) -> Bool {
+  (every at in positions { at < @assets.references.size })
+    and every at, reference in @assets.references {
+      positions.has(at) == any link in links { @names(link.from, link.to, reference) }
+    }
+}
+
 fn Level.find_reference(self, link: Link) -> Size? {
+  claim (result is not none) == @has_reference(link)
+  claim if result is some(found) {
+    found < @assets.references.size and every at, reference in @assets.references {
+      (at == found) == @names(link.from, link.to, reference)
+    }
+  }
+
   @assets.find_reference(try @paths.position(link.from), try @paths.position(link.to))
 }
 
 pub fn Level.find_references(self, cuts: [Link]) -> Set<Size> {
+  claim succeeds == every link in cuts { @has_reference(link) }
+  claim if succeeds { @is_named_by(cuts, result) }
+
   var found = Set<Size>()
   for at, link in cuts {
+    invariant @is_named_by(cuts[..at], found)
+
     found.add(@find_reference(link) else fail error.with_field(no_such_reference(), "cuts[{at}]"))
   }
 
