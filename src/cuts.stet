@@ -1,9 +1,11 @@
 // Which references are most worth cutting or loading later, and exactly what each would free.
 import json { Json }
-import ./asset_graph
+import ./asset_graph { Reference }
 import ./holders { Holders }
 import ./level { Level }
 import ./names { Link }
+
+part cuts_ranking
 
 pub data Cut { from: Text, to: Text, freed_bytes: Int }
 pub data Suggestions { build: Int, total_bytes: Int, items: List<Cut> }
@@ -26,6 +28,27 @@ spec fn is_honest(level: Level, cut: Cut) -> Bool {
   }
 }
 
+spec fn may_suggest(level: Level, marks: Marks, reference: Reference) -> Bool {
+  not reference.is_essential and every (from, to) in marks { not level.names(from, to, reference) }
+}
+
+// Any reference that could have been shown and isn't either frees nothing, or frees no more than
+// each cut in a full list.
+spec fn leaves_out_none_better(level: Level, marks: Marks, limit: Size, shown: [Cut]) -> Bool {
+  every at, reference in level.assets.references {
+    freed_bytes = drop(level, Set.of([Size(at)]))
+    not may_suggest(level, marks, reference)
+      or (any cut in shown { level.names(cut.from, cut.to, reference) })
+      or freed_bytes <= 0
+      or (shown.size == limit and every cut in shown { freed_bytes <= cut.freed_bytes })
+  }
+}
+
+spec fn underrates_none(level: Level, estimates: [Int]) -> Bool {
+  estimates.size == level.assets.references.size
+    and every at, estimate in estimates { drop(level, Set.of([Size(at)])) <= estimate }
+}
+
 // Returns up to `limit` cuts, best first. Each is measured alone, so their bytes don't add up.
 pub fn suggest(level: Level, marks: Marks, limit: Size) -> Suggestions {
   claim result.total_bytes == level.assets.total(level.roots, Set())
@@ -39,37 +62,43 @@ pub fn suggest(level: Level, marks: Marks, limit: Size) -> Suggestions {
     }
   }
 
-  // Nobody is told that a cut costs memory, or frees more than the level has.
-  claim every cut in result.items { 0 <= cut.freed_bytes <= result.total_bytes }
+  // Nobody is sent after a cut that frees nothing, or promised more than the level has.
+  claim every cut in result.items { 0 < cut.freed_bytes <= result.total_bytes }
 
-  total_bytes = level.total_bytes
+  claim result.items.size <= limit
+  claim every at, cut in result.items {
+    every earlier in result.items[..at] {
+      earlier.freed_bytes >= cut.freed_bytes and (earlier.from != cut.from or earlier.to != cut.to)
+    }
+  }
+
+  // That no estimate is too low is only tested.
+  claim if underrates_none(level, estimate_drops(level)) {
+    leaves_out_none_better(level, marks, limit, result.items)
+  }
+
+  estimates = estimate_drops(level)
+  chosen = choose_references(level, marks, estimates, limit)
   var items = List<Cut>()
-  for at in rank_references(level) {
-    if items.size == limit { break }
-    reference = level.assets.references[at]
-    (from, to) = (level.path(reference.from), level.path(reference.to))
-    if reference.is_essential or marks.has((from, to)) { continue }
+  for count, at in chosen {
+    invariant items.size == count and every done, cut in items {
+      level.names(cut.from, cut.to, level.assets.references[chosen[done]])
+        and cut.freed_bytes == estimates[chosen[done]]
+        and cut.freed_bytes == drop(level, Set.of([chosen[done]]))
+        and cut.freed_bytes <= level.total_bytes
+    }
 
-    // The ranking has this number too, but isn't proved. So walk the level without the reference.
+    // An estimate isn't proved, so walk the level without the reference.
     only_this = Set.of([at])
     proof asset_graph.total_is_bounded(level.assets, level.roots, only_this)
-    freed_bytes = total_bytes - level.assets.total_bytes(level.roots, only_this)
-    items.push(Cut { from, to, freed_bytes })
+    freed_bytes = level.total_bytes - level.assets.total_bytes(level.roots, only_this)
+    if freed_bytes != estimates[at] { panic("a reference holds just what cutting it frees") }
+
+    reference = level.assets.references[at]
+    items.push(Cut { from: level.path(reference.from), to: level.path(reference.to), freed_bytes })
   }
 
-  Suggestions { build: level.build, total_bytes, items }
-}
-
-// The references that hold any memory, with the most first. Ties keep the order of the upload.
-fn rank_references(level: Level) -> List<Size> {
-  holders = Holders(level.assets, level.roots)
-  var ranked = List<Size>()
-  for at in 0..level.assets.references.size {
-    if holders.bytes_through_reference(at) > 0 { ranked.push(at) }
-  }
-
-  ranked.sort_by_int(at => -holders.bytes_through_reference(at))
-  ranked
+  Suggestions { build: level.build, total_bytes: level.total_bytes, items }
 }
 
 pub data Preview { build: Int, total_bytes: Int, freed_bytes: Int, remaining_bytes: Int }
