@@ -32,12 +32,14 @@ test "an asset's nearest holder is held by all of its others" (sketch: Sketch) {
   }
 }
 
-test "each loaded asset has a chain of real references from a root" (sketch: Sketch) {
+test "each loaded asset has a shortest chain of real references from a root" (sketch: Sketch) {
+  distances = sketch.distances()
   for asset in 0..asset_count {
     found = shortest_chain(sketch.graph(), sketch.roots(), asset)
     expect (found is not none) == sketch.loaded().has(asset)
     chain = found else continue
     expect sketch.roots().has(chain[0]) and chain.last() == asset
+    expect chain.size - 1 == distances[asset]
     for at in 1..chain.size {
       expect sketch.arrows.any(arrow => arrow.from == chain[at - 1] and arrow.to == chain[at])
     }

@@ -57,3 +57,18 @@ pub fn Sketch.loaded(self, deleted: Int? = none) -> Set<Int> {
 pub fn Sketch.total(self, deleted: Int? = none) -> Int {
   @loaded(deleted).keys().sum(asset => @sizes[asset])
 }
+
+// The fewest arrows that lead from a root to each loaded asset.
+pub fn Sketch.distances(self) -> Map<Int, Int> {
+  var distances = Map<Int, Int>()
+  for root in @roots() { distances[root] = 0 }
+  for steps in 0..@sizes.size {
+    for arrow in @arrows {
+      if distances.get(arrow.from) == steps and not distances.has(arrow.to) {
+        distances[arrow.to] = steps + 1
+      }
+    }
+  }
+
+  distances
+}
