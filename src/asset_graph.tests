@@ -1,4 +1,4 @@
-import ./model { Sketch }
+import ./model { Small }
 
 fn graph_of(sizes: List<AssetBytes>, pairs: [(Size, Size)]) -> AssetGraph {
   AssetGraph(sizes, pairs.map(((from, to)) => Reference { from, to }))
@@ -11,15 +11,17 @@ test "an asset counts once, however many things refer to it" {
   expect diamond.total_bytes([], Set()) == 0
 }
 
-test "a level loads what the model does" (sketch: Sketch) {
-  is_loaded = sketch.graph().loaded(sketch.roots(), Set())
-  expect is_loaded == List.filled_by(model.asset_count, asset => sketch.loaded().has(asset))
-  expect sketch.graph().total_bytes(sketch.roots(), Set()) == sketch.total()
+test "a level loads what the model does" (small: Small) {
+  sketch = small.sketch()
+  is_loaded = sketch.graph().loaded(sketch.roots, Set())
+  expect is_loaded == List.filled_by(sketch.sizes.size, asset => sketch.loaded().has(asset))
+  expect sketch.graph().total_bytes(sketch.roots, Set()) == sketch.total()
 }
 
-test "cutting a reference is the same as never having it" (sketch: Sketch) {
+test "cutting a reference is the same as never having it" (small: Small) {
+  sketch = small.sketch()
   for at in 0..sketch.arrows.size {
-    expect sketch.graph().total_bytes(sketch.roots(), Set.of([Size(at)]))
+    expect sketch.graph().total_bytes(sketch.roots, Set.of([Size(at)]))
       == sketch.without_arrow(at).total()
   }
 }

@@ -1,5 +1,5 @@
 import ./asset_graph { AssetGraph, Reference }
-import ./model { Asset, Sketch }
+import ./model { Sketch, Small, SmallAsset }
 
 // Each asset's path is its number.
 fn numbered(take assets: AssetGraph, take roots: List<Size>) -> Level {
@@ -8,24 +8,30 @@ fn numbered(take assets: AssetGraph, take roots: List<Size>) -> Level {
   Level.of(1, paths, assets, roots, total_bytes) else panic("a test's level repeats a pair")
 }
 
-test "the suggestions are the best that trying every cut finds" (
-  drawn: Sketch,
-  marked: List<(Asset, Asset)>,
-  limit: Asset,
-) {
-  sketch = drawn.without_repeats()
-  var expected = List<Cut>()
-  for at, arrow in sketch.arrows {
-    freed_bytes = sketch.total() - sketch.without_arrow(at).total()
-    if freed_bytes > 0 and not arrow.is_essential and not marked.has((arrow.from, arrow.to)) {
-      expected.push(Cut { from: "{arrow.from}", to: "{arrow.to}", freed_bytes })
-    }
-  }
-
-  expected.sort_by(cut => -cut.freed_bytes)
+fn check_suggestions(sketch: Sketch, marked: [(Size, Size)], limit: Size) {
+  expected = sketch.best_cuts(marked)
+    .map(((arrow, freed_bytes)) => { Cut { from: "{arrow.from}", to: "{arrow.to}", freed_bytes } })
   marks = Set.of(marked.map(((from, to)) => ("{from}", "{to}")))
-  expect suggest(numbered(sketch.graph(), sketch.roots()), marks, limit).items
+  expect suggest(numbered(sketch.graph(), sketch.roots), marks, limit).items
     == expected.first_items(limit)
+}
+
+test "the suggestions are the best that trying every cut finds" (
+  small: Small,
+  marked: List<(SmallAsset, SmallAsset)>,
+  limit: SmallAsset,
+) {
+  check_suggestions(
+    small.sketch().without_repeats(),
+    marked.map(((from, to)) => (Size(from), Size(to))),
+    limit,
+  )
+}
+
+test "the suggestions are the best in a large level too" (seed: Int) {
+  sketch = model.large(seed).without_repeats()
+  marked = sketch.arrows.first_items(8).map(arrow => (arrow.from, arrow.to))
+  check_suggestions(sketch, marked, each(1, 20, 100))
 }
 
 test "a cycle is freed whole, and a reference to a root frees nothing" {

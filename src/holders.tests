@@ -1,47 +1,52 @@
-import ./model { Sketch, asset_count }
+import ./model { Sketch, Small }
 
-// Deleting the holder would unload the asset.
-fn depends_on(sketch: Sketch, asset: Int, holder: Int) -> Bool {
-  asset != holder and sketch.loaded().has(asset) and not sketch.loaded(deleted: holder).has(asset)
-}
-
-test "an asset holds just what would be unloaded without it" (sketch: Sketch) {
-  holders = Holders(sketch.graph(), sketch.roots())
-  for holder in 0..asset_count {
-    expect holders.bytes_through_asset(holder) == sketch.total() - sketch.total(deleted: holder)
-    for asset in 0..asset_count {
-      expect holders.is_held_only_through(asset, holder) == depends_on(sketch, asset, holder)
+// An asset holds just what would be unloaded without it.
+fn check_assets(sketch: Sketch) {
+  holders = Holders(sketch.graph(), sketch.roots)
+  (total, expected) = (sketch.total(), sketch.holders())
+  for holder in 0..sketch.sizes.size {
+    expect holders.bytes_through_asset(holder) == total - sketch.total(deleted: holder)
+    expect holders.nearest(holder) == model.nearest(expected, holder)
+    for asset in 0..sketch.sizes.size {
+      expect holders.is_held_only_through(asset, holder) == expected[asset].has(holder)
     }
   }
 }
 
-test "a reference holds just what would be unloaded without it" (sketch: Sketch) {
-  holders = Holders(sketch.graph(), sketch.roots())
+// So does a reference. The proof that no better cut is left out rests on this.
+fn check_references(sketch: Sketch) {
+  holders = Holders(sketch.graph(), sketch.roots)
+  total = sketch.total()
   for at in 0..sketch.arrows.size {
-    expect holders.bytes_through_reference(at) == sketch.total() - sketch.without_arrow(at).total()
+    expect holders.bytes_through_reference(at) == total - sketch.without_arrow(at).total()
   }
 }
 
-test "an asset's nearest holder is held by all of its others" (sketch: Sketch) {
-  holders = Holders(sketch.graph(), sketch.roots())
-  for asset in 0..asset_count {
-    all = sketch.loaded().keys().filter(holder => depends_on(sketch, asset, holder))
-    nearest =
-      all.first_where(one => all.all(other => other == one or depends_on(sketch, one, other)))
-    expect holders.nearest(asset) == nearest
-  }
-}
-
-test "each loaded asset has a shortest chain of real references from a root" (sketch: Sketch) {
-  distances = sketch.distances()
-  for asset in 0..asset_count {
-    found = shortest_chain(sketch.graph(), sketch.roots(), asset)
-    expect (found is not none) == sketch.loaded().has(asset)
+// Each loaded asset has a shortest chain of real references from a root.
+fn check_chains(sketch: Sketch) {
+  (loaded, distances) = (sketch.loaded(), sketch.distances())
+  for asset in 0..sketch.sizes.size {
+    found = shortest_chain(sketch.graph(), sketch.roots, asset)
+    expect (found is not none) == loaded.has(asset)
     chain = found else continue
-    expect sketch.roots().has(chain[0]) and chain.last() == asset
+    expect sketch.roots.has(chain[0]) and chain.last() == asset
     expect chain.size - 1 == distances[asset]
     for at in 1..chain.size {
       expect sketch.arrows.any(arrow => arrow.from == chain[at - 1] and arrow.to == chain[at])
     }
   }
 }
+
+test "what each asset holds, in a small level" (small: Small) { check_assets(small.sketch()) }
+test "what each asset holds, in a large level" (seed: Int) { check_assets(model.large(seed)) }
+
+test "what each reference holds, in a small level" (small: Small) {
+  check_references(small.sketch())
+}
+
+test "what each reference holds, in a large level" (seed: Int) {
+  check_references(model.large(seed))
+}
+
+test "the chains of a small level" (small: Small) { check_chains(small.sketch()) }
+test "the chains of a large level" (seed: Int) { check_chains(model.large(seed)) }

@@ -1,11 +1,10 @@
-import ./model { Sketch }
+import ./model { Small }
 
-test "a level is refused just if it repeats a pair, or its total isn't its graph's" (
-  sketch: Sketch,
-) {
-  paths = Set.of(List.filled_by(model.asset_count, asset => "{asset}"))
+test "a level is refused just if it repeats a pair, or its total isn't its graph's" (small: Small) {
+  sketch = small.sketch()
+  paths = Set.of(List.filled_by(sketch.sizes.size, asset => "{asset}"))
   excess = each(-1, 0, 1)
-  level = Level.of(1, paths, sketch.graph(), sketch.roots(), sketch.total() + excess)
+  level = Level.of(1, paths, sketch.graph(), sketch.roots, sketch.total() + excess)
   expect (level is not none) == (excess == 0 and sketch == sketch.without_repeats())
 }
 

@@ -1,24 +1,77 @@
-// Small generated levels, and a slow, plain account of what they load, to compare the program with.
+// Generated levels, and a slow, plain account of what they load, to compare the program with.
+import random
 import ./asset_graph { AssetBytes, AssetGraph, Reference }
 
-pub const asset_count = 7
+pub data Arrow { from: Size, to: Size, is_essential: Bool }
+pub data Sketch { sizes: List<AssetBytes>, arrows: List<Arrow>, roots: List<Size> }
 
-pub type Asset = Int where 0 <= it < asset_count
-pub data Arrow { from: Asset, to: Asset, is_essential: Bool }
+// ## Drawing one
 
-pub data Sketch {
-  sizes: [AssetBytes; asset_count],
-  arrows: List<Arrow>,
-  root: Asset,
-  other_root: Asset?,
+const small_count = 7
+
+pub type SmallAsset = Int where 0 <= it < small_count
+data SmallArrow { from: SmallAsset, to: SmallAsset, is_essential: Bool }
+
+// Any level of seven assets. A failing one shrinks well.
+pub type Small {
+  sizes: [AssetBytes; small_count],
+  arrows: List<SmallArrow>,
+  root: SmallAsset,
+  other_root: SmallAsset?,
 }
 
-pub fn Sketch.roots(self) -> List<Size> {
-  if @other_root is some(other) { [@root, other] } else { [@root] }
+pub fn Small.sketch(self) -> Sketch {
+  Sketch {
+    sizes: copy @sizes[..],
+    arrows: @arrows.map(arrow => Arrow {
+      from: arrow.from,
+      to: arrow.to,
+      is_essential: arrow.is_essential,
+    }),
+    roots: if @other_root is some(other) { [@root, other] } else { [@root] },
+  }
+}
+
+// A level of 20 to 80 assets. With arrows drawn evenly, hardly any asset would hold another. So
+// this grows a tree, which may be deep or wide, and then adds arrows in any direction, mostly short
+// ones.
+pub fn large(seed: Int) -> Sketch {
+  var rng = random.new(seed)
+  count = rng.between(20, 80)
+  reach = rng.between(1, 12)
+  var pairs = List<(Int, Int)>()
+  for asset in 1..count {
+    if rng.chance(0.97) {
+      pairs.push((rng.between(max(asset - reach, 0), asset - 1), asset))
+    }
+  }
+
+  for _ in 0..rng.below(count) {
+    from = rng.below(count)
+    span = if rng.chance(0.8) { reach + 2 } else { count }
+    pairs.push((from, rng.between(max(from - span, 0), min(from + span, count - 1))))
+  }
+
+  // The order of the assets and the arrows mustn't give the tree away.
+  var place = List.filled_by(count, asset => Size(asset))
+  rng.shuffle(edit place)
+  rng.shuffle(edit pairs)
+
+  // Tiny sizes make ties, and cuts that free nothing.
+  largest = if rng.chance(0.5) { 2 } else { 1 << 40 }
+  Sketch {
+    sizes: List.filled_by(count, _ => AssetBytes(rng.between(0, largest))),
+    arrows: pairs.map(((from, to)) => Arrow {
+      from: place[from],
+      to: place[to],
+      is_essential: rng.chance(0.2),
+    }),
+    roots: [place[0]] + rng.sample(place, rng.below(3)),
+  }
 }
 
 pub fn Sketch.graph(self) -> AssetGraph {
-  AssetGraph(copy @sizes[..], @arrows.map(arrow => Reference {
+  AssetGraph(@sizes, @arrows.map(arrow => Reference {
     from: arrow.from,
     to: arrow.to,
     is_essential: arrow.is_essential,
@@ -38,30 +91,52 @@ pub fn Sketch.without_repeats(self) -> Sketch {
   rest
 }
 
+// ## What it loads
+
 // Keeps adding whatever a loaded asset refers to, as if the `deleted` asset didn't exist.
 pub fn Sketch.loaded(self, deleted: Int? = none) -> Set<Int> {
   var loaded = Set<Int>()
-  for root in @roots() {
+  for root in @roots {
     if root != deleted { loaded.add(root) }
   }
 
-  for _ in 0..asset_count {
+  loop {
+    count = loaded.size
     for arrow in @arrows {
       if loaded.has(arrow.from) and arrow.to != deleted { loaded.add(arrow.to) }
     }
-  }
 
-  loaded
+    if loaded.size == count { return loaded }
+  }
 }
 
 pub fn Sketch.total(self, deleted: Int? = none) -> Int {
   @loaded(deleted).keys().sum(asset => @sizes[asset])
 }
 
+// For each asset, the others whose deletion would unload it.
+pub fn Sketch.holders(self) -> List<Set<Int>> {
+  var holders = List.filled(@sizes.size, Set<Int>())
+  loaded = @loaded()
+  for holder in loaded {
+    for asset in loaded.difference(@loaded(deleted: holder)) {
+      if asset != holder { holders[asset].add(holder) }
+    }
+  }
+
+  holders
+}
+
+// The one of an asset's holders that's held by all of its others.
+pub fn nearest(holders: [Set<Int>], asset: Int) -> Int? {
+  all = holders[asset].keys()
+  copy all.first_where(one => all.all(other => other == one or holders[one].has(other)))
+}
+
 // The fewest arrows that lead from a root to each loaded asset.
 pub fn Sketch.distances(self) -> Map<Int, Int> {
   var distances = Map<Int, Int>()
-  for root in @roots() { distances[root] = 0 }
+  for root in @roots { distances[root] = 0 }
   for steps in 0..@sizes.size {
     for arrow in @arrows {
       if distances.get(arrow.from) == steps and not distances.has(arrow.to) {
@@ -71,4 +146,25 @@ pub fn Sketch.distances(self) -> Map<Int, Int> {
   }
 
   distances
+}
+
+// Tries every cut, and returns those that may be suggested with what each frees, best first.
+pub fn Sketch.best_cuts(self, marked: [(Size, Size)]) -> List<(Arrow, Int)> {
+  total = @total()
+  var cuts = List<(Arrow, Int)>()
+  for at, arrow in @arrows {
+    freed_bytes = total - @without_arrow(at).total()
+    if freed_bytes > 0 and not arrow.is_essential and not marked.has((arrow.from, arrow.to)) {
+      cuts.push((arrow, freed_bytes))
+    }
+  }
+
+  cuts.sorted_by(((_, freed_bytes)) => -freed_bytes)
+}
+
+test "large levels have long lines of holders, shared assets and many cuts" {
+  sketches = List.filled_by(20, seed => large(seed))
+  expect sketches.count(sketch => sketch.holders().any(holders => holders.size >= 8)) >= 5
+  expect sketches.count(sketch => sketch.best_cuts([]).size > 20) >= 5
+  expect sketches.count(sketch => sketch.best_cuts([]).size < sketch.loaded().size / 2) >= 5
 }
