@@ -1,5 +1,5 @@
 #!/usr/bin/env python3
-"""Sends the built server a large build, and checks its answers by a plain walk.
+"""Sends the built server a large build, and checks its answers by plain walks.
 
 With --largest, the build is the largest that the server takes.
 """
@@ -11,6 +11,7 @@ import sys
 import time
 import urllib.error
 import urllib.request
+from collections import Counter
 from concurrent.futures import ThreadPoolExecutor
 
 ASSETS = 250_000 if "--largest" in sys.argv else 50_000
@@ -81,6 +82,48 @@ class Game:
         return sum(self.sizes[asset] for asset in loaded)
 
 
+class Holders:
+    """What holds each asset, found in another way than the server's."""
+
+    def __init__(self, game):
+        self.game = game
+        order, self.distance, self.nearest = [0], {0: 0}, {0: None}
+        for source in order:
+            for target in game.targets[source]:
+                if target not in self.distance:
+                    self.distance[target] = self.distance[source] + 1
+                    self.nearest[target] = source
+                    order.append(target)
+
+        # A holder has to be on the way through every reference, so move each up until it is.
+        is_settled = False
+        while not is_settled:
+            is_settled = True
+            for source, target in game.pairs:
+                holder = self.common(source, self.nearest[target])
+                if holder != self.nearest[target]:
+                    self.nearest[target], is_settled = holder, False
+
+        self.held_bytes = list(game.sizes)
+        for asset in reversed(order[1:]):
+            self.held_bytes[self.nearest[asset]] += self.held_bytes[asset]
+
+    def common(self, one, other):
+        while one != other:
+            if self.distance[one] < self.distance[other]:
+                one, other = other, one
+            one = self.nearest[one]
+        return one
+
+    def best_cuts(self):
+        """A cut frees what its target holds, if no other reference reaches that from outside."""
+        entries = [pair for pair in self.game.pairs if self.common(*pair) != pair[1]]
+        ways_in = Counter(target for _, target in entries)
+        cuts = [pair for pair in entries if ways_in[pair[1]] == 1]
+        cuts = [pair for pair in cuts if not self.game.is_essential(pair)]
+        return sorted(cuts, key=lambda pair: -self.held_bytes[pair[1]])
+
+
 def check(game):
     token = call(ADMIN_TOKEN, "POST", "/accounts", {"name": "machine", "role": "builder"})["token"]
     assert call(token, "POST", "/builds", game.manifest())["reference_count"] == REFERENCES
@@ -97,18 +140,28 @@ def check(game):
     for at in (0, 50, 99):
         assert cuts[at]["freed_bytes"] == total - game.total({pairs[at]})
 
+    holders = Holders(game)
+    assert pairs == holders.best_cuts()[:100]
+    assert [cut["freed_bytes"] for cut in cuts] == [holders.held_bytes[to] for _, to in pairs]
+
     plan = set(pairs) | set(list(game.pairs)[:900])
     preview = call(token, "POST", "/levels/level0/preview", {"cuts": list(map(game.link, plan))})
     assert preview["remaining_bytes"] == game.total(plan)
 
     assets = get("/levels/level0/assets?limit=10000")
     assert assets["count"] == ASSETS and assets["items"][0]["held_bytes"] == total
+    most_held = sorted(range(ASSETS), key=lambda asset: -holders.held_bytes[asset])[:10000]
+    for item, asset in zip(assets["items"], most_held, strict=True):
+        assert item["path"] == game.paths[asset] and item["held_bytes"] == holders.held_bytes[asset]
+        assert game.position.get(item["held_only_through"]) == holders.nearest[asset]
 
     # More artists ask at once than the server reads graphs for.
     wanted = game.paths[-16:]
     with ThreadPoolExecutor(len(wanted)) as pool:
         replies = pool.map(lambda path: get(f"/levels/level0/why?asset={path}"), wanted)
-    assert [reply["chain"][-1] for reply in replies] == wanted
+    chains = [reply["chain"] for reply in replies]
+    assert [chain[-1] for chain in chains] == wanted
+    assert all(len(chain) - 1 == holders.distance[game.position[chain[-1]]] for chain in chains)
 
     levels = [{"name": f"level{n}", "roots": []} for n in range(LEVELS + 1)]
     too_many = {"label": "too many", "assets": [], "references": [], "levels": levels}
