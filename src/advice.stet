@@ -5,7 +5,7 @@ import server/verbs { Verbs }
 import ./builds { WhichBuild }
 import ./cuts { Preview, Suggestions }
 import ./essentials
-import ./inspection { inspect }
+import ./inspection { inspect, inspect_with }
 import ./names { Link }
 
 pub fn add_routes(edit router: http.Router<Text>) {
@@ -28,8 +28,9 @@ fn suggest_cuts(
   which: WhichBuild,
   wanted: HowMany,
 ) -> Suggestions {
-  marks = essentials.marks()
-  inspect(request, name.text, which, level => cuts.suggest(level, marks, wanted.limit))
+  inspect_with(request, name.text, which, essentials.marks, (level, marks) => {
+    cuts.suggest(level, marks, wanted.limit)
+  })
 }
 
 type PlannedCuts = List<Link> where it.size <= 1000

@@ -70,7 +70,7 @@ fn remove_mark(lead: Lead, edit tx: Tx, id: Int) {
 
 data MarkedPair is Row { source: Text, target: Text }
 
-pub fn marks() -> Marks {
-  pairs = db.all<MarkedPair>("select source, target from {access.essentials()}")
+pub fn marks(edit tx: Tx) -> Marks {
+  pairs = tx.all<MarkedPair>("select source, target from {access.essentials()}")
   Set.of(pairs.map(pair => (copy pair.source, copy pair.target)))
 }

@@ -1,5 +1,7 @@
 import keys
+import tasks
 import server/scenarios { Reply, TestClient }
+import ./inspection
 import ./studio { admin, game, hire, with_server }
 
 with scenarios, Keys, keys.KeyChecks = studio.secrets()
@@ -28,6 +30,26 @@ test "a marked reference isn't suggested in any build, until a lead takes the ma
     expect ann.delete("/essentials/{id}").status() == 403
     expect lea.delete("/essentials/{id}").status() == 204
     expect best_cut(ann) == "painting"
+  })
+}
+
+test "a reference that was marked before a build arrived isn't suggested for that build" {
+  with_server(() => {
+    (machine, ann) = (hire("machine", :builder), hire("ann", :artist))
+    first = machine.post("/builds", game("1")).int_at("id")
+
+    // Most of these artists have to wait their turn, and meanwhile the mark and the build arrive.
+    replies = tasks.map_index(20 * inspection.max_at_once, turn => {
+      if turn == 0 {
+        expect mark(ann, "room", "painting").status() == 201
+        expect machine.post("/builds", game("2")).status() == 201
+      }
+
+      ann.get("/levels/cellar/cuts")
+    })
+
+    later = replies.filter(reply => reply.int_at("build") != first)
+    expect later.size > 1 and later.all(reply => reply.text_at("items.0.to") == "forest")
   })
 }
 

@@ -43,9 +43,21 @@ pub fn inspect<R: Copy + Owned>(
   which: WhichBuild,
   answer: pure fn(Level) -> R fails error.Error,
 ) -> R {
+  inspect_with(request, name, which, _ => (), (level, _) => answer(level))
+}
+
+// Also gives `answer` what `read_more` finds. That's read at the same moment as the level, since a
+// request may wait long for its turn, and anything that it read before could be out of date.
+pub fn inspect_with<T: Copy + Owned, R: Copy + Owned>(
+  request: http.Request,
+  name: Str,
+  which: WhichBuild,
+  read_more: fn(edit Tx) -> T fails error.Error,
+  answer: pure fn(Level, T) -> R fails error.Error,
+) -> R {
   semaphore.with_permit(Turns, () => {
-    stored = db.snapshot(tx => read_level(edit tx, name, which))
-    request.compute(() => answer(stored.assemble()))
+    (stored, more) = db.snapshot(tx => (read_level(edit tx, name, which), read_more(edit tx)))
+    request.compute(() => answer(stored.assemble(), more))
   }) catch tasks.CancelReason(_) {
     fail error.unavailable("The server is busy.")
   }
