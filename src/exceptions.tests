@@ -1,4 +1,5 @@
 import keys
+import random
 import tasks
 import server/db { Db }
 import server/scenarios { Reply, TestClient, wait }
@@ -97,6 +98,74 @@ test "a retry doesn't ask twice, even if a reply is lost" {
     _ = simulate(only: [:lost_reply], () => ask(retrying, 830))
     expect ask(retrying, 830).status() == 201
     expect ann.get("/exceptions").int_at("items.size") == 1
+  })
+}
+
+table Place | total_bytes: Int {
+  cellar    | 57_830
+  meadow    | 57_600
+}
+
+table Step | from: Status | to: Status {
+  approve  | :pending     | :approved
+  reject   | :pending     | :rejected
+  revoke   | :approved    | :revoked
+}
+
+data ModelException { id: Int, place: Place, bytes: Int, end: Moment?, status: Status }
+
+// What the server should say of a level: its verdict, its exceptions' bytes, and what it's over by.
+fn standing_of(place: Place, budget: Int, asked: [ModelException]) -> (Text, Int, Int) {
+  var extra = 0
+  for one in asked {
+    has_ended = one.end is some(end) and end <= Clock.now()
+    if one.place == place and one.status == :approved and not has_ended { extra += one.bytes }
+  }
+
+  if place.total_bytes <= budget { return ("within_budget", extra, 0) }
+  if place.total_bytes <= budget + extra { return ("within_exceptions", extra, 0) }
+  ("over_budget", extra, place.total_bytes - budget - extra)
+}
+
+test "whatever is asked for and decided, a level gets just what its lead still allows" (seed: Int) {
+  set_time_limit(5m)
+  over_budget((ann, lea) => {
+    var rng = random.new(seed), budgets = [57_000; 2], asked = List<ModelException>()
+    for _ in 0..20 {
+      place = Place.all[rng.below(2)]
+      roll = rng.below(10)
+      if roll < 3 or asked.is_empty() {
+        bytes = 100 * rng.between(1, 6)
+        end: Moment? = if rng.chance(0.5) { Clock.now() + 30s } else { none }
+        id = ask(ann, bytes, end, place.name).int_at("id")
+        asked.push(ModelException { id, place, bytes, end, status: :pending })
+      } else if roll < 8 {
+        step = [Step.approve, :approve, :reject, :revoke][rng.below(4)]
+        at = rng.below(asked.size)
+        edit one = asked[at]
+        is_late = step == :approve and one.end is some(end) and end <= Clock.now()
+        is_allowed = one.status == step.from and not is_late
+        expect ann.post("/exceptions/{one.id}/{step}", "").status() == 403
+        expect lea.post("/exceptions/{one.id}/{step}", "").status()
+          == if is_allowed { 200 } else { 409 }
+        if is_allowed { one.status = step.to }
+      } else if roll == 8 {
+        budgets[Int(place)] = 57_000 + 100 * rng.below(10)
+        budget = json.object().put("bytes", budgets[Int(place)]).finish()
+        expect lea.put("/levels/{place}/budget", budget).status() == 204
+      } else {
+        wait(20s)
+      }
+
+      levels = ann.get("/levels")
+      for at, shown in Place.all {
+        expect (
+          levels.text_at("items.{at}.verdict"),
+          levels.int_at("items.{at}.exception_bytes"),
+          levels.int_at("items.{at}.over_bytes"),
+        ) == standing_of(shown, budgets[at], asked)
+      }
+    }
   })
 }
 
