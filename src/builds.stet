@@ -64,8 +64,8 @@ fn level_rows(build_id: Id<Builds>, build: Build) -> List<LevelRow> {
 fn save_build(builder: Builder, edit tx: Tx, build: Frozen<Build>) -> Created<BuildSummary> {
   references = build.assets.references
   summary = tx.execute_one<BuildSummary>("""
-    insert into {access.builds_to_write(builder)} (label, asset_count, reference_count)
-    values ({build.label}, {build.paths.size}, {references.size})
+    insert into {access.builds_to_write(builder)} (label, asset_count, reference_count, level_count)
+    values ({build.label}, {build.paths.size}, {references.size}, {build.levels.size})
     on conflict (label) do nothing returning *
     """)
     else fail error.conflict("Another build has that label.", code: "label_taken")

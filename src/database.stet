@@ -119,5 +119,37 @@ pub Migrations is db.Schema {
           and new.expires_at is not distinct from old.expires_at
         """,
     ),
+    // A build's graph and levels are all added with it, and only go when it does. A build from
+    // before this step has no count, so it can't be given a level either. An older server writes no
+    // count, so its uploads would be refused.
+    db.step("add_build_level_count", "alter table build add column level_count integer")
+      .block_rollback(),
+    db_rules.on_insert(
+      "build_is_whole",
+      "build",
+      """
+        new.level_count = (select count(*) from build_level where build_id = new.id)
+          and exists (select 1 from build_graph where build_id = new.id
+            and cardinality(sizes) = new.asset_count and cardinality(sources) = new.reference_count)
+        """,
+    ),
+    db_rules.on_insert(
+      "level_comes_with_build",
+      "build_level",
+      """
+        (select level_count from build where id = new.build_id)
+          = (select count(*) from build_level where build_id = new.build_id)
+        """,
+    ),
+    db_rules.on_delete(
+      "level_goes_with_build",
+      "build_level",
+      "not exists (select 1 from build where id = old.build_id)",
+    ),
+    db_rules.on_delete(
+      "graph_goes_with_build",
+      "build_graph",
+      "not exists (select 1 from build where id = old.build_id)",
+    ),
   ]
 }
