@@ -151,5 +151,23 @@ pub Migrations is db.Schema {
       "build_graph",
       "not exists (select 1 from build where id = old.build_id)",
     ),
+    // An exception is also the record of who asked for what, and who allowed it.
+    db_rules.on_update(
+      "request_never_changes",
+      "budget_exception",
+      """
+        new.id = old.id and new.reason = old.reason
+          and new.requested_by = old.requested_by and new.requested_at = old.requested_at
+        """,
+    ),
+    db_rules.on_update(
+      "approval_never_changes",
+      "budget_exception",
+      """
+        old.status = 'pending'
+          or (new.decided_by = old.decided_by and new.decided_at is not distinct from old.decided_at)
+        """,
+    ),
+    db_rules.on_delete("exceptions_are_kept", "budget_exception", "false"),
   ]
 }

@@ -193,3 +193,35 @@ test "the database refuses an approval that no lead gave" {
     }
   })
 }
+
+test "the database refuses a revocation that rewrites the request or its approval" {
+  over_budget((ann, lea) => {
+    id = ask(ann, 830).int_at("id")
+    approval = lea.post("/exceptions/{id}/approve", "")
+    lou = hire("lou", :lead)  // Account number 5.
+    wait(1s)
+    with db.Pool = db.new_pool(), Db = test_db.of_scene() {
+      changes: List<(sql.Fragment<Exception>, Str)> = [
+        ("decided_by = 5", "approval_never_changes"),
+        ("decided_at = now()", "approval_never_changes"),
+        ("decided_at = null", "approval_never_changes"),
+        ("id = 99", "request_never_changes"),
+        ("reason = 'Another.'", "request_never_changes"),
+        ("requested_by = 5", "request_never_changes"),
+        ("requested_at = now()", "request_never_changes"),
+      ]
+      for (change, rule) in changes {
+        expect broken_rule(() => db.execute("""
+          update budget_exception set status = 'revoked', revoked_by = 5, {change}
+          """))
+          == rule
+      }
+
+      expect broken_rule(() => db.execute("delete from budget_exception")) == "exceptions_are_kept"
+    }
+
+    revoked = lou.post("/exceptions/{id}/revoke", "")
+    expect revoked.int_at("decided_by") == 3 and revoked.int_at("revoked_by") == 5
+    expect revoked.text_at("decided_at") == approval.text_at("decided_at")
+  })
+}
