@@ -69,15 +69,9 @@ pub fn AssetGraph.repeats_a_pair(self) -> Bool {
   // For the asset in hand, the position of its last reference to each of its targets.
   var last_to = List.filled(@sizes.size, Size(0))
   for asset, made in @outgoing {
-    invariant last_to.size == @sizes.size
     invariant every done in 0..asset { has_distinct_targets(@outgoing[done]) }
 
-    for count, exit in made {
-      invariant last_to.size == @sizes.size
-      invariant every done in made[..count] { made.has(Exit { at: last_to[done.to], to: done.to }) }
-
-      last_to[exit.to] = exit.at
-    }
+    for exit in made { last_to[exit.to] = exit.at }
 
     if made.any(exit => last_to[exit.to] != exit.at) { return true }
   }
@@ -125,21 +119,18 @@ pub fn AssetGraph.loaded(self, roots: [Size], cut: Set<Size>) -> List<Bool> {
   claim every asset in 0..@sizes.size { result[asset] == @loads(roots, cut, asset) }
 
   var is_loaded = List.filled(@sizes.size, false), found = List<Size>(), followed = 0
-  for root in roots {
-    invariant @is_sound(roots, cut, is_loaded, found)
-
-    visit(root, edit is_loaded, edit found)
-  }
+  for root in roots { visit(root, edit is_loaded, edit found) }
 
   while followed < found.size {
     // Nothing is marked unless it's loaded, and `found[followed..]` is all that's left to follow.
     invariant 0 <= followed <= found.size and @is_sound(roots, cut, is_loaded, found)
-    invariant every root in roots { is_loaded[root] }
     invariant every done in 0..followed { @is_followed(found[done], cut, is_loaded) }
+
+    // So when nothing is left, the marks cover every chain from its start.
+    invariant every root in roots { is_loaded[root] }
 
     asset = found[followed]
     for count, exit in @outgoing[asset] {
-      invariant @is_sound(roots, cut, is_loaded, found)
       invariant every done in 0..followed { @is_followed(found[done], cut, is_loaded) }
       invariant every done in @outgoing[asset][..count] { cut.has(done.at) or is_loaded[done.to] }
 

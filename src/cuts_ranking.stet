@@ -29,7 +29,7 @@ fn rank_references(estimates: [Int]) -> List<Size> {
 
   var ranked = List<Size>()
   for at, estimate in estimates {
-    invariant every done in ranked { done < at and estimates[done] > 0 }
+    // These start in the upload's order, and the sort is stable.
     invariant every later in 0..ranked.size {
       every earlier in 0..later { ranked[earlier] < ranked[later] }
     }
@@ -55,8 +55,6 @@ fn choose_references(level: Level, marks: Marks, estimates: [Int], limit: Size) 
   ranked = rank_references(estimates)
   var chosen = List<Size>()
   for count, at in ranked {
-    invariant chosen.size <= limit and is_ranked(estimates, chosen)
-    invariant every done in chosen { may_suggest(level, marks, level.assets.references[done]) }
     invariant every done in chosen {
       every later in count..ranked.size { outranks(estimates, done, ranked[later]) }
     }

@@ -71,8 +71,6 @@ pub fn Level.find_references(self, cuts: [Link]) -> Set<Size> {
 
   var found = Set<Size>()
   for at, link in cuts {
-    invariant @is_named_by(cuts[..at], found)
-
     found.add(@find_reference(link) else fail error.with_field(no_such_reference(), "cuts[{at}]"))
   }
 

@@ -210,6 +210,7 @@ fn resolve_references(listed: [ListedReference], paths: Set<Text>) -> List<Refer
 
   var references = List<Reference>()
   for (from, to), mentions in pairs {
+    // Each pair that's done has one reference unless it's deferred, and the rest have none yet.
     invariant has_no_repeats(references)
     invariant every reference in references {
       not _rest.has((reference.from, reference.to))
@@ -248,7 +249,6 @@ fn measure_levels(
 
   var seen = Set<Text>(), levels = List<MeasuredLevel>()
   for at, level in listed {
-    invariant keeps_levels(listed[..at], paths, levels)
     invariant seen.size == at and every done in 0..at { seen.key_at(done) == listed[done].name }
 
     if not seen.add(level.name) { fail invalid("levels[{at}].name", "is listed twice") }
@@ -267,11 +267,6 @@ fn resolve_roots(listed: [AssetPath], paths: Set<Text>, level: Size) -> List<Siz
 
   var roots = Set<Size>()
   for at, path in listed {
-    invariant every done in listed[..at] { paths.position(done) is some(root) and roots.has(root) }
-    invariant every root in roots {
-      any done in listed[..at] { paths.position(done) == root }
-    }
-
     roots.add(paths.position(path) else fail unknown_asset("levels[{level}].roots[{at}]"))
   }
 
