@@ -13,11 +13,13 @@
 5. An asset is said to be held only through another just when every way to it goes through that other.
 6. A level gets more than its budget only by an exception that a lead approved, and that still stands.
 7. A build is kept whole or not at all, and never changes.
+8. An exception keeps its record of what was asked, who asked and who decided, even once it's revoked.
 
 ## Other rules
 - One service holds one game, for one kind of headset. The latest build is the one whose upload was saved last.
 - Paths and levels' names are compared byte for byte. Marks, budgets and exceptions go by those, so a rename leaves them behind.
 - An older build is shown with today's marks, budgets and exceptions.
+- Suggestions use the build and the marks as they were at one moment.
 - Builds are kept until the build machine deletes them.
 - An upload that repeats an asset or a level, or names an asset that it doesn't list, is refused whole.
 - A level's name has to fit in a URL, so it has no control characters, and no `.` or `..` as a part between `/`, `\` or `;`.

@@ -8,7 +8,7 @@ Postgres 14 or later has to be installed. This builds the server and runs it at 
     export ADMIN_TOKEN=$(openssl rand -hex 16)
     stet run
 
-`stet release` builds one for the database that `DATABASE_URL` names. `HOST` and `PORT` say where it listens, and `HOSTS` lists the names that it answers to.
+`stet release` builds one for the database that `DATABASE_URL` names. `HOST` and `PORT` say where it listens, and `HOSTS` lists the names that it answers to. Once the migration `add_build_level_count` has run, a server from before it can't upload or start, so replace them all together.
 
 ## A first look
 In [sample-build.json](sample-build.json), a painting in the cellar drags in a forest. In a shell with the same `ADMIN_TOKEN`:
@@ -37,7 +37,7 @@ An upload is a whole picture of the game, with a `label` that no other build has
 - Each of its `references` goes `from` one path `to` another. With `"essential": true` it's never suggested. With `"deferred": true` the game loads it later, so it isn't followed. Loading a reference later thus frees the same bytes as cutting it.
 - Each of its `levels` has a `name`, and the `roots` that it starts from.
 
-A build may have 250,000 assets, a million references and 500 levels, in 192 MiB of JSON. A path or a level's name may have 1,000 bytes, and the assets' paths 64 MiB in all. A size, a budget or an exception is at most 1 TiB. On a build of the largest size, whose every level loaded everything, an upload took 19 to 26 s, 100 suggestions took 4 to 8 s, and the server's memory peaked at 1 GB.
+A build may have 250,000 assets, a million references and 500 levels, in 192 MiB of JSON. A path or a level's name may have 1,000 bytes, and the assets' paths 64 MiB in all. A size, a budget or an exception is at most 1 TiB. On a build of the largest size, whose every level loaded everything, an upload took 19 to 34 s, 100 suggestions took 4 to 9 s, and the server's memory peaked at 1 GB.
 
 ## Routes
 All but `GET /healthz` need a bearer token. A route that looks at a build uses the latest, or the one in `?build=ID`. The lists of accounts, builds, essentials and exceptions are paged: pass a reply's `next` as `?after=`. To retry a write safely, send it with an `Idempotency-Key` header.
@@ -62,15 +62,38 @@ All but `GET /healthz` need a bearer token. A route that looks at a build uses t
 | `POST /accounts/ID/token`, `DELETE /accounts/ID/token` | admin | Replaces or revokes a token |
 
 ## What's proved, and what's tested
-Proved, for every graph:
-- A level's total is the sum of just the assets that some chain of references leads to from its roots, each once (src/asset_graph.stet).
-- The bytes in a suggestion or a preview are exactly the drop in that total. A suggestion never promises less than nothing, or more than the total (src/cuts.stet).
-- No suggestion is a reference that the graph calls essential, or one among the marks that were read for it (src/cuts.stet).
-- A level is over budget just when its total passes its budget plus those of the exceptions found for it that are approved and haven't expired (src/standing.stet).
+The numbers are those of the rules in [NOTES.md](NOTES.md). A proof covers the calls that return, so it doesn't rule out a request that fails with 500.
 
-Checked by the database on every write: a build's rows are never updated, and an exception starts as pending, keeps its terms, and is decided once, in a lead's name.
+### Proved
+Of every upload, once its JSON has been read:
+- It becomes a graph unless it repeats an asset or a level, names an asset that it doesn't list, or has too many bytes of paths (src/manifest.stet).
+- That graph has just the upload's assets, each with its own size, and just its levels, each with its own roots. It has one reference for each pair with a mention that isn't deferred, and no others. A reference is essential just if one of its mentions is (src/manifest.stet).
+- Each level's row is made with that level's name, roots and total (src/builds.stet). The arrays that are made from the references give the same references back (src/columns.stet).
 
-Only tested:
-- That no better cut is left out, and which assets are held only through which. These are compared with a plain model that tries every cut.
-- All that feeds the proved functions or sends their answers: turning an upload into a graph, storing it and its totals and reading them back, finding a preview's references by their paths, and finding a level's marks, budget and exceptions.
-- The chains, who may do what, and that an upload is whole or absent after a crash.
+Of every graph:
+- A level's total is the sum of just the assets that some chain of references leads to from its roots, each once (1, src/asset_graph.stet).
+- The bytes in a suggestion are exactly the drop in that total, and never more than the total (2, src/cuts.stet).
+- A preview's bytes are exactly the drop from cutting the references that it names. It's refused just if the graph lacks one of those (2, src/cuts.stet).
+- No suggestion names a pair that the graph calls essential, or one among the marks that were read for it (3, src/cuts.stet).
+- No cut is suggested twice, and there are no more than were asked for (src/cuts.stet).
+- **If no estimate is too low,** a cut that may be suggested and frees anything is only left out of a full list, in which every cut frees at least as much (4, src/cuts.stet). The estimates come from the graph library's dominator tree, and are only tested.
+
+Of every budget:
+- A level is over budget just when the total that was read for it passes its budget plus those of the exceptions found for it that are approved and haven't expired (6, src/standing.stet).
+
+### Checked on every call
+A request that fails one of these gets 500. The proofs about suggestions and previews rely on the first.
+- A level that's read for its cuts, a preview, its assets or a chain has no pair twice, and its stored total is its graph's (src/level.stet). `GET /levels` and `GET /levels/NAME` show the stored total without that check.
+- Each suggestion frees exactly its estimate. Given that, it's proved that each frees something, and that the best come first (src/cuts.stet).
+
+### Checked by the database on every write
+These are in src/database.stet. They don't stop whoever owns the database from using `truncate`, or dropping a rule.
+- A build is saved with its graph, and with as many assets, references and levels as its row says. None of its rows is updated, no level is added later, and a level or the graph only goes with the whole build (7).
+- An exception starts as pending, is decided once, and is revoked at most once, each time in a lead's name (6). Its terms, its reason, and who asked and who decided and when, never change, and it's never deleted (8).
+
+### Only tested
+- The estimates, which assets are held only through which (5), that a chain is a shortest one, and the order of ties. These are compared with a plain model on drawn levels of up to 80 assets. The first three are also compared with another algorithm on one build of 50,000 assets, or of 250,000 in slow/largest_build.sh.
+- Reading an upload's JSON, the SQL that saves a build and reads it back, finding the build, the level and the marks, and sending the answers. src/answers.tests uploads two drawn builds, and compares each route's answers about their levels with the model's.
+- Finding a level's budget and exceptions, which is compared with a plain list after each of a series of drawn requests and decisions.
+- That a build is shown with the marks that were made before it arrived, even to a request that had to wait.
+- Who may do what, and that an upload is whole or absent after a crash.
