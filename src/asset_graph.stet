@@ -119,7 +119,12 @@ pub fn AssetGraph.loaded(self, roots: [Size], cut: Set<Size>) -> List<Bool> {
   claim every asset in 0..@sizes.size { result[asset] == @loads(roots, cut, asset) }
 
   var is_loaded = List.filled(@sizes.size, false), found = List<Size>(), followed = 0
-  for root in roots { visit(root, edit is_loaded, edit found) }
+  for root in roots {
+    // A root is loaded by a chain of no references.
+    invariant @is_sound(roots, cut, is_loaded, found)
+
+    visit(root, edit is_loaded, edit found)
+  }
 
   while followed < found.size {
     // Nothing is marked unless it's loaded, and `found[followed..]` is all that's left to follow.
@@ -131,6 +136,8 @@ pub fn AssetGraph.loaded(self, roots: [Size], cut: Set<Size>) -> List<Bool> {
 
     asset = found[followed]
     for count, exit in @outgoing[asset] {
+      // A target is only marked through a reference from a loaded asset.
+      invariant @is_sound(roots, cut, is_loaded, found)
       invariant every done in 0..followed { @is_followed(found[done], cut, is_loaded) }
       invariant every done in @outgoing[asset][..count] { cut.has(done.at) or is_loaded[done.to] }
 
