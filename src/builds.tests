@@ -4,6 +4,7 @@ import server/db { Db, Schema }
 import server/scenarios { kill, start, wait }
 import server/test_db
 import ./database
+import ./delay { hold_up }
 import ./main
 import ./studio { admin, broken_rule, game, hire, with_server }
 
@@ -73,6 +74,23 @@ test "uploads and a deletion at the same time all go through" {
 
     expect statuses == [204, 201, 201, 201]
     expect stored() == ["3", "3", "6"]
+  })
+}
+
+test "an upload that's slow to save is the latest, if it's saved last" {
+  with_server(() => {
+    machine = hire("machine", :builder)
+    (_, was_slow_saved_first) = hold_up(
+      1,
+      () => machine.post("/builds", game("slow")),
+      () => {
+        expect machine.post("/builds", game("quick")).status() == 201
+        machine.get("/builds").contains("slow")
+      },
+    )
+
+    expect machine.get("/builds").text_at("items.0.label")
+      == if was_slow_saved_first { "quick" } else { "slow" }
   })
 }
 
