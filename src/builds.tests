@@ -1,7 +1,7 @@
 import keys
 import tasks
 import server/db { Db, Schema }
-import server/scenarios { kill, start, wait }
+import server/scenarios { TestClient, kill, start, wait }
 import server/test_db
 import ./database
 import ./delay { hold_up }
@@ -91,6 +91,33 @@ test "an upload that's slow to save is the latest, if it's saved last" {
 
     expect machine.get("/builds").text_at("items.0.label")
       == if was_slow_saved_first { "quick" } else { "slow" }
+  })
+}
+
+fn listed_ids(client: TestClient) -> List<Int> {
+  reply = client.get("/builds")
+  List.filled_by(reply.int_at("items.size"), at => reply.int_at("items.{at}.id"))
+}
+
+fn upload_and_look(machine: TestClient, label: Str) -> List<Int> {
+  expect machine.post("/builds", game(label)).status() == 201
+  listed_ids(machine)
+}
+
+test "however uploads overlap, each is taken, and joins the list at its top" {
+  (writes, others) = (each(1..=3), each(1, 5))
+  with_server(() => {
+    machines = [hire("one", :builder), hire("two", :builder)]
+    (first, rest) = hold_up(
+      writes,
+      () => upload_and_look(machines[0], "slow"),
+      () => tasks.map_index(others, at => upload_and_look(machines[(at + 1) % 2], "{at}")),
+    )
+
+    in_the_end = listed_ids(machines[0])
+    expect in_the_end.size == 1 + others
+    expect machines[0].get("/levels").int_at("build") == in_the_end[0]
+    for seen in [first] + rest { expect in_the_end.last_items(seen.size) == seen }
   })
 }
 
