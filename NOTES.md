@@ -16,7 +16,7 @@
 8. An exception keeps its record of what was asked, who asked and who decided, even once it's revoked.
 
 ## Other rules
-- One service holds one game, for one kind of headset. The latest build is the one whose upload was saved last.
+- One service holds one game, for one kind of headset. Uploads are saved one at a time, and the latest build is the one that was saved last.
 - Paths and levels' names are compared byte for byte. Marks, budgets and exceptions go by those, so a rename leaves them behind.
 - An older build is shown with today's marks, budgets and exceptions.
 - Suggestions use the build and the marks as they were at one moment.

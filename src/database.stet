@@ -169,5 +169,17 @@ pub Migrations is db.Schema {
         """,
     ),
     db_rules.on_delete("exceptions_are_kept", "budget_exception", "false"),
+    // The latest build is the one with the highest id. So an upload takes its id under a lock that
+    // lasts until it commits, and ids are in the order that builds were saved.
+    db.step(
+      "builds_take_turns",
+      """
+        create function next_build_id() returns bigint language sql as $$
+          select pg_advisory_xact_lock(hashtext('next_build_id'));
+          select nextval('build_id_seq')
+        $$;
+        alter table build alter column id set default next_build_id()
+        """,
+    ).ignorable(),
   ]
 }
