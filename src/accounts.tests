@@ -1,6 +1,7 @@
 import keys
 import server/scenarios { anonymous }
-import ./studio { admin, hire, with_server, with_token }
+import ./delay { hold_up }
+import ./studio { admin, game, hire, with_server, with_token }
 
 with scenarios, Keys, keys.KeyChecks = studio.secrets()
 
@@ -29,5 +30,21 @@ test "a token stops working when it's replaced or revoked" {
     expect admin().delete("/accounts/{id}/token").status() == 204
     expect renewed.get("/accounts").status() == 401
     expect admin().post("/accounts/1/token", "").status() == 404
+  })
+}
+
+test "an upload isn't saved once its token has been revoked" {
+  with_server(() => {
+    (machine, ann) = (hire("machine", :builder), hire("ann", :artist))
+    (_, builds_at_revocation) = hold_up(
+      1,
+      () => machine.post("/builds", game("1")),
+      () => {
+        expect admin().delete("/accounts/2/token").status() == 204
+        ann.get("/builds").int_at("items.size")
+      },
+    )
+
+    expect ann.get("/builds").int_at("items.size") == builds_at_revocation
   })
 }
