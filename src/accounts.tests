@@ -1,5 +1,7 @@
 import keys
-import server/scenarios { anonymous }
+import tasks
+import server/scenarios { Reply, TestClient, anonymous, wait }
+import server/test_db
 import ./delay { hold_up }
 import ./studio { admin, game, hire, with_server, with_token }
 
@@ -46,5 +48,78 @@ test "an upload isn't saved once its token has been revoked" {
     )
 
     expect ann.get("/builds").int_at("items.size") == builds_at_revocation
+  })
+}
+
+// Every route that writes and isn't the admin's, with a request that works after `prepare_writes`.
+table Write | role: Role | method: Str | path: Str               | body: Str {
+  upload    | :builder   | "POST"      | "/builds"               | `{"label": "2", "assets": [], "references": [], "levels": []}`
+  delete    | :builder   | "DELETE"    | "/builds/1"             | ""
+  mark      | :artist    | "POST"      | "/essentials"           | `{"from": "forest", "to": "oak", "reason": "x"}`
+  unmark    | :lead      | "DELETE"    | "/essentials/1"         | ""
+  budget    | :lead      | "PUT"       | "/levels/cellar/budget" | `{"bytes": 1}`
+  ask       | :artist    | "POST"      | "/exceptions"           | `{"level": "cellar", "extra_bytes": 1, "reason": "x"}`
+  approve   | :lead      | "POST"      | "/exceptions/2/approve" | ""
+  reject    | :lead      | "POST"      | "/exceptions/2/reject"  | ""
+  revoke    | :lead      | "POST"      | "/exceptions/1/revoke"  | ""
+}
+
+fn Write.send(self, client: TestClient) -> Reply { client.call(@method, @path, @body) }
+
+// Returns the caller for `write`, whose account is number 2.
+fn prepare_writes(write: Write) -> TestClient {
+  caller = hire("leaver", write.role)
+  lea = hire("lea", :lead)
+  _ = hire("machine", :builder).post("/builds", game("1"))
+  _ = lea.post("/essentials", `{"from": "room", "to": "painting", "reason": "x"}`)
+  for _ in 0..2 { _ = Write.ask.send(lea) }
+  _ = lea.post("/exceptions/1/approve", "")
+  caller
+}
+
+// "DELETE" revokes the caller's token, and "POST" replaces it. Returns what's stored just after.
+fn end_token(method: Str) -> List<List<Text?>> {
+  expect admin().call(method, "/accounts/2/token", "").status()
+    == if method == "POST" { 201 } else { 204 }
+  studio_rows()
+}
+
+fn studio_rows() -> List<List<Text?>> {
+  test_db.rows("""
+    select build::text from build union all select essential::text from essential
+    union all select budget::text from budget
+    union all select budget_exception::text from budget_exception order by 1
+    """)
+}
+
+test "a write that has begun to save is done before its token's end is confirmed" {
+  (write, method) = (each(Write.all), each("DELETE", "POST"))
+  with_server(() => {
+    caller = prepare_writes(write)
+    (reply, at_the_end) = hold_up(1, () => write.send(caller), () => end_token(method))
+    expect studio_rows() == at_the_end
+    expect 200 <= reply.status() < 300
+  })
+}
+
+test "a write is refused if its token ends between signing in and saving" {
+  (write, method) = (each(Write.all), each("DELETE", "POST"))
+  with_server(() => {
+    caller = prepare_writes(write)
+    before = studio_rows()
+
+    // The slow reply is the one that says whose the token is.
+    (reply, _) = simulate(
+      replay: "slow(sql_reply, 1)",
+      () => tasks.all(
+        () => write.send(caller),
+        () => {
+          wait(500ms)
+          end_token(method)
+        },
+      ),
+    )
+    expect studio_rows() == before
+    expect reply.status() == 401
   })
 }

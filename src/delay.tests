@@ -22,11 +22,15 @@ const gate: Sql = """
   end $do$
   """
 
-fn keep_gate_shut(time: Duration) {
-  db.bulk_transaction(tx => {
-    _ = tx.execute_and_count("select pg_advisory_xact_lock(0, 0)")
-    _ = tasks.sleep(time)
-  })
+fn keep_gate_shut(writes: Int, time: Duration) {
+  with db.Pool = db.new_pool(), Db = test_db.of_scene() {
+    _ = db.execute("{gate}")
+    _ = db.execute("select setval('writes_left', {writes})")
+    db.bulk_transaction(tx => {
+      _ = tx.execute_and_count("select pg_advisory_xact_lock(0, 0)")
+      _ = tasks.sleep(time)
+    })
+  }
 }
 
 // Runs `slow`, which is held up for over a second after its first `writes` statements that write.
@@ -36,18 +40,13 @@ pub fn hold_up<A: Owned, B: Owned>(
   slow: concurrent fn() -> A,
   meanwhile: concurrent fn() -> B,
 ) -> (A, B) {
-  with db.Pool = db.new_pool(), Db = test_db.of_scene() {
-    _ = db.execute("{gate}")
-    _ = db.execute("select setval('writes_left', {writes})")
-    tasks.all(
-      () => keep_gate_shut(2s),
-      () => {
-        wait(500ms)
-        tasks.all(slow, () => {
-          wait(500ms)
-          meanwhile()
-        })
-      },
-    ).1
-  }
+  (_, results) = tasks.all(() => keep_gate_shut(writes, 2s), () => {
+    wait(500ms)
+    tasks.all(slow, () => {
+      wait(500ms)
+      meanwhile()
+    })
+  })
+
+  results
 }
