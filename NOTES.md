@@ -14,9 +14,11 @@
 6. A level gets more than its budget only by an exception that a lead approved, and that still stands.
 7. A build is kept whole or not at all, and never changes.
 8. An exception keeps its record of what was asked, who asked and who decided, even once it's revoked.
+9. Once the admin is told that a token is revoked or replaced, nothing more is saved with it.
 
 ## Other rules
 - One service holds one game, for one kind of headset. Uploads are saved one at a time, and the latest build is the one that was saved last.
+- One account's writes take turns. Revoking or replacing its token waits for those that have reached the database, and the rest get 401. A read that's under way may still be answered.
 - Paths and levels' names are compared byte for byte. Marks, budgets and exceptions go by those, so a rename leaves them behind.
 - An older build is shown with today's marks, budgets and exceptions.
 - Suggestions use the build and the marks as they were at one moment.

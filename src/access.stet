@@ -7,6 +7,7 @@ import json { Json }
 import keys
 import sql { Row }
 import server/auth
+import server/db { Tx }
 import server/http { SignedIn, Staff }
 import server/row_ids
 import server/tables
@@ -21,62 +22,83 @@ pub Role is Json
 pub Role is Row
 
 // The first migration adds this account.
-const admin_id: Str = "1"
+const admin_id = 1
+
+// An account, and the stored token that it signed in with. The admin's isn't stored.
+pub type User { id: Int, token_hash: [u8; 32]? }
+
+fn User.name(self) -> Text { "{@id}" }
 
 data TokenOwner is Row { id: Int, role: Role }
 
 // The admin's token is a setting. Every other is stored, as its hash.
-pub fn sign_in(request: http.SignInRequest, admin_token: keys.Key) -> auth.SignIn<Text> {
+pub fn sign_in(request: http.SignInRequest, admin_token: keys.Key) -> auth.SignIn<User> {
   proof = auth.verify_key("ADMIN_TOKEN", request.bearer(), admin_token) catch e {
     return auth.key_unavailable(e)
   }
 
   if proof is not none {
-    return auth.by_proof_lookup(proof, _ => :found(copy admin_id, Int(Role.admin)))
+    admin = User { id: admin_id, token_hash: none }
+    return auth.by_proof_lookup_with_id(proof, _ => :found(admin, Int(Role.admin)), User.name)
   }
 
-  auth.by_hash(request.bearer(), hash => {
+  auth.by_hash_with_id(request.bearer(), hash => {
     owner = Accounts.whole().find_by_token<TokenOwner>("token_hash", hash) else return :unknown
-    :found("{owner.id}", Int(owner.role))
-  })
+    :found(User { id: owner.id, token_hash: hash }, Int(owner.role))
+  }, User.name)
 }
 
-pub type Admin = Staff<Text>
+// A token can be revoked or replaced after its request has signed in. So every write looks again in
+// its own transaction, and locks the account, which makes the admin wait until that's over.
+fn hold_token(edit tx: Tx, by: SignedIn<User>) {
+  // A caller may also be admitted ahead of that, in a snapshot, which can neither lock nor write.
+  if tx.one<Text>("select current_setting('transaction_read_only')") == "on" { return }
+
+  // With a shared lock, a stream of writes could keep the admin waiting forever.
+  account = tx.one<Int>("""
+    select id from {Accounts.writable(by.owner())} where token_hash = {by.id.token_hash}
+    for no key update
+    """)
+  if account is none {
+    fail error.new(401, "The token has been revoked or replaced.")
+  }
+}
+
+pub type Admin = Staff<User>
 
 pub check Builder {}
 
-pub Builder is verbs.Caller<Text> {
+pub Builder is verbs.Caller<User> {
   checks = ["builder"]
-  fn admit(take by: SignedIn<Text>, _given: (), edit _tx: verbs.NoDatabase) -> Builder {
+  fn admit(take by: SignedIn<User>, _given: (), edit tx: Tx) -> Builder {
     if by.role != Int(Role.builder) { fail error.forbidden("Only the build machine may do that.") }
+    hold_token(edit tx, by)
     Builder {}
   }
 }
 
-fn account_id(caller: SignedIn<Text>) -> Int {
-  caller.id.to_int() else panic("sign_in names each caller by their account's number")
-}
-
 pub check Lead { pub readonly id: Int }
 
-pub Lead is verbs.Caller<Text> {
+pub Lead is verbs.Caller<User> {
   checks = ["lead"]
-  fn admit(take by: SignedIn<Text>, _given: (), edit _tx: verbs.NoDatabase) -> Lead {
+  fn admit(take by: SignedIn<User>, _given: (), edit tx: Tx) -> Lead {
     if by.role != Int(Role.lead) { fail error.forbidden("Only a lead may do that.") }
-    Lead { id: account_id(by) }
+    hold_token(edit tx, by)
+    Lead { id: by.id.id }
   }
 }
 
 pub check ArtistOrLead { pub readonly id: Int }
 
-pub ArtistOrLead is verbs.Caller<Text> {
+pub ArtistOrLead is verbs.Caller<User> {
   checks = ["artist or lead"]
-  fn admit(take by: SignedIn<Text>, _given: (), edit _tx: verbs.NoDatabase) -> ArtistOrLead {
+  fn admit(take by: SignedIn<User>, _given: (), edit tx: Tx) -> ArtistOrLead {
     if by.role != Int(Role.artist) and by.role != Int(Role.lead) {
       fail error.forbidden("Only an artist or a lead may do that.")
     }
 
-    ArtistOrLead { id: account_id(by) }
+    hold_token(edit tx, by)
+    ArtistOrLead { id: by.id.id }
   }
 }
 

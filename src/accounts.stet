@@ -7,15 +7,18 @@ import server/http
 import server/owned
 import server/row
 import server/verbs { Verbs }
-import ./access { Admin, Role }
+import ./access { Admin, Role, User }
 
-pub fn add_routes(edit router: http.Router<Text>) {
+pub fn add_routes(edit router: http.Router<User>) {
   router.read("GET /accounts", list_accounts)
   router.change("POST /accounts", add_account)
 
-  // A token is never stored, so a retry can't be sent the same one. It gets a new one.
-  router.change("POST /accounts/:id/token", replace_token, key: :ignored)
-  router.change("DELETE /accounts/:id/token", revoke_token)
+  // These wait for the account's writes that are under way, which may be several uploads.
+  router.with(http.Options { time_limit: 5m }, group => {
+    // A token is never stored, so a retry can't be sent the same one. It gets a new one.
+    group.change("POST /accounts/:id/token", replace_token, key: :ignored)
+    group.change("DELETE /accounts/:id/token", revoke_token)
+  })
 }
 
 type Name = Text where 1 <= it.char_count() <= 100

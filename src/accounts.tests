@@ -123,3 +123,28 @@ test "a write is refused if its token ends between signing in and saving" {
     expect reply.status() == 401
   })
 }
+
+test "a write whose body is slow to arrive is taken, if its token stands" {
+  write = each(Write.all.filter(write => not write.body.is_empty()))
+  with_server(() => {
+    expect 200 <= write.send(prepare_writes(write).with_slow_body(5s)).status() < 300
+  })
+}
+
+test "more writes can't keep a token from being revoked" {
+  with_server(() => {
+    ann = prepare_writes(:ask)
+    (_, (_, later)) = hold_up(
+      1,
+      () => Write.ask.send(ann),
+      () => tasks.all(
+        () => end_token("DELETE"),
+        () => {
+          wait(500ms)
+          Write.ask.send(ann)
+        },
+      ),
+    )
+    expect later.status() == 401
+  })
+}

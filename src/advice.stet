@@ -2,13 +2,14 @@
 import json { Json }
 import server/http { SignedIn }
 import server/verbs { Verbs }
+import ./access { User }
 import ./builds { WhichBuild }
 import ./cuts { Preview, Suggestions }
 import ./essentials
 import ./inspection { inspect, inspect_with }
 import ./names { Link }
 
-pub fn add_routes(edit router: http.Router<Text>) {
+pub fn add_routes(edit router: http.Router<User>) {
   router.with(inspection.options, group => {
     group.read("GET /levels/:name*/cuts", suggest_cuts)
     group.with(http.Options { max_body: 4 << 20 }, large => {
@@ -22,7 +23,7 @@ type SuggestionCount = Int where 1 <= it <= 100
 data HowMany is http.Query { limit: SuggestionCount = 20 }
 
 fn suggest_cuts(
-  _: SignedIn<Text>,
+  _: SignedIn<User>,
   request: http.Request,
   name: http.WithSlashes,
   which: WhichBuild,
@@ -37,7 +38,7 @@ type PlannedCuts = List<Link> where it.size <= 1000
 data Plan is Json { cuts: PlannedCuts }
 
 fn preview_cuts(
-  _: SignedIn<Text>,
+  _: SignedIn<User>,
   request: http.Request,
   name: http.WithSlashes,
   which: WhichBuild,

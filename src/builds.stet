@@ -7,7 +7,7 @@ import server/http { Created, SignedIn }
 import server/owned
 import server/row_ids { Id }
 import server/verbs { Verbs }
-import ./access { Builder, Builds }
+import ./access { Builder, Builds, User }
 import ./columns { ReferenceColumns }
 import ./manifest { Build, Manifest }
 
@@ -18,7 +18,7 @@ const upload_options = http.Options {
   time_limit: 5m,
 }
 
-pub fn add_routes(edit router: http.Router<Text>) {
+pub fn add_routes(edit router: http.Router<User>) {
   router.read("GET /builds", list_builds)
   router.with(upload_options, group => group.change_after("POST /builds", read_upload, save_build))
   router.change("DELETE /builds/:id", delete_build)
@@ -32,7 +32,7 @@ data BuildSummary is Json, Row {
   reference_count: Int,
 }
 
-fn list_builds(_: SignedIn<Text>, paging: owned.Wanted<100>) -> Page<BuildSummary> {
+fn list_builds(_: SignedIn<User>, paging: owned.Wanted<100>) -> Page<BuildSummary> {
   db.page<BuildSummary>(access.builds(), "id desc", paging.page())
 }
 

@@ -79,12 +79,12 @@ test "uploads and a deletion at the same time all go through" {
 
 test "an upload that's slow to save is the latest, if it's saved last" {
   with_server(() => {
-    machine = hire("machine", :builder)
+    (machine, other) = (hire("one", :builder), hire("two", :builder))
     (_, was_slow_saved_first) = hold_up(
       1,
       () => machine.post("/builds", game("slow")),
       () => {
-        expect machine.post("/builds", game("quick")).status() == 201
+        expect other.post("/builds", game("quick")).status() == 201
         machine.get("/builds").contains("slow")
       },
     )
@@ -141,7 +141,7 @@ test "a retry is told to wait while a dead server's hold on its key lasts" {
   with_server(() => {
     machine = hire("machine", :builder).with_header("idempotency-key", "k")
     _ = simulate(
-      replay: "stalled(sql_reply, 5), outage(sql, 4)",
+      replay: "stalled(sql_request, 13), outage(sql, 4)",
       () => machine.post("/builds", game("1")),
     )
     kill()

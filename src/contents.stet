@@ -3,12 +3,13 @@ import error
 import json { Json }
 import server/http { SignedIn }
 import server/verbs { Verbs }
+import ./access { User }
 import ./builds { WhichBuild }
 import ./holders { Holders, shortest_chain }
 import ./inspection { inspect }
 import ./level { Level }
 
-pub fn add_routes(edit router: http.Router<Text>) {
+pub fn add_routes(edit router: http.Router<User>) {
   router.with(inspection.options, group => {
     group.read("GET /levels/:name*/assets", list_assets)
     group.read("GET /levels/:name*/why", explain_asset)
@@ -44,7 +45,7 @@ data WhichAssets is http.Query {
 data AssetList is Json { build: Int, count: Int, items: List<LoadedAsset> }
 
 fn list_assets(
-  _: SignedIn<Text>,
+  _: SignedIn<User>,
   request: http.Request,
   name: http.WithSlashes,
   which: WhichBuild,
@@ -76,7 +77,7 @@ data WhichAsset is http.Query { asset: Text }
 data Explanation is Json { build: Int, asset: LoadedAsset, chain: List<Text> }
 
 fn explain_asset(
-  _: SignedIn<Text>,
+  _: SignedIn<User>,
   request: http.Request,
   name: http.WithSlashes,
   which: WhichBuild,

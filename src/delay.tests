@@ -40,13 +40,16 @@ pub fn hold_up<A: Owned, B: Owned>(
   slow: concurrent fn() -> A,
   meanwhile: concurrent fn() -> B,
 ) -> (A, B) {
-  (_, results) = tasks.all(() => keep_gate_shut(writes, 2s), () => {
-    wait(500ms)
-    tasks.all(slow, () => {
+  (_, results) = tasks.all(
+    () => keep_gate_shut(writes, 2s),
+    () => {
       wait(500ms)
-      meanwhile()
-    })
-  })
+      tasks.all(slow, () => {
+        wait(500ms)
+        meanwhile()
+      })
+    },
+  )
 
   results
 }

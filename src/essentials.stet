@@ -8,13 +8,13 @@ import server/http { Created, SignedIn }
 import server/owned
 import server/row_ids { Id }
 import server/verbs { Verbs }
-import ./access { ArtistOrLead, Essentials, Lead }
+import ./access { ArtistOrLead, Essentials, Lead, User }
 import ./builds { WhichBuild }
 import ./cuts { Marks }
 import ./level
 import ./names { AssetPath, Reason }
 
-pub fn add_routes(edit router: http.Router<Text>) {
+pub fn add_routes(edit router: http.Router<User>) {
   router.read("GET /essentials", list_marks)
   router.change("POST /essentials", add_mark)
   router.change("DELETE /essentials/:id", remove_mark)
@@ -34,7 +34,7 @@ Mark is Row {
   to as "target"
 }
 
-fn list_marks(_: SignedIn<Text>, paging: owned.Wanted<100>) -> Page<Mark> {
+fn list_marks(_: SignedIn<User>, paging: owned.Wanted<100>) -> Page<Mark> {
   db.page<Mark>(access.essentials(), "id", paging.page())
 }
 

@@ -8,12 +8,12 @@ import server/owned
 import server/row
 import server/row_ids { Id }
 import server/verbs { Verbs }
-import ./access { ArtistOrLead, Exceptions, Lead }
+import ./access { ArtistOrLead, Exceptions, Lead, User }
 import ./builds { WhichBuild }
 import ./names { LevelName, Reason }
 import ./standing { ExtraBytes, Status, Terms, has_expired }
 
-pub fn add_routes(edit router: http.Router<Text>) {
+pub fn add_routes(edit router: http.Router<User>) {
   router.read("GET /exceptions", list_exceptions)
   router.change("POST /exceptions", request_exception)
   router.change("POST /exceptions/:id/approve", approve)
@@ -41,7 +41,7 @@ Exception is Json { writes_null = true }
 data Filter is http.Query { level: Text? = none, status: Status? = none }
 
 fn list_exceptions(
-  _: SignedIn<Text>,
+  _: SignedIn<User>,
   filter: Filter,
   paging: owned.Wanted<100>,
 ) -> Page<Exception> {

@@ -6,12 +6,12 @@ import sql { Row }
 import server/db { Tx }
 import server/http { SignedIn }
 import server/verbs { Verbs }
-import ./access { Lead, Levels }
+import ./access { Lead, Levels, User }
 import ./builds { WhichBuild }
 import ./exceptions
 import ./standing { BudgetBytes, Standing, judge }
 
-pub fn add_routes(edit router: http.Router<Text>) {
+pub fn add_routes(edit router: http.Router<User>) {
   router.query("GET /levels", list_levels)
   router.query("GET /levels/:name*", show_level)
   router.change("PUT /levels/:name*/budget", set_budget)
@@ -37,7 +37,7 @@ fn report(edit tx: Tx, levels: sql.Rows<Levels>) -> List<LevelReport> {
 
 data LevelList is Json { build: Int, items: List<LevelReport> }
 
-fn list_levels(_: SignedIn<Text>, edit tx: Tx, which: WhichBuild) -> LevelList {
+fn list_levels(_: SignedIn<User>, edit tx: Tx, which: WhichBuild) -> LevelList {
   build = which.find(edit tx)
   LevelList { build, items: report(edit tx, access.levels_of(build)) }
 }
@@ -45,7 +45,7 @@ fn list_levels(_: SignedIn<Text>, edit tx: Tx, which: WhichBuild) -> LevelList {
 data OneLevel is Json { build: Int, level: Flat<LevelReport> }
 
 fn show_level(
-  _: SignedIn<Text>,
+  _: SignedIn<User>,
   edit tx: Tx,
   name: http.WithSlashes,
   which: WhichBuild,

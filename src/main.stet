@@ -9,7 +9,7 @@ import system
 import server/config
 import server/db { Db, Tx }
 import server/http
-import ./access { Role }
+import ./access { Role, User }
 import ./accounts
 import ./advice
 import ./builds
@@ -20,7 +20,7 @@ import ./exceptions
 import ./inspection
 import ./levels
 
-fn add_routes(edit router: http.Router<Text>) {
+fn add_routes(edit router: http.Router<User>) {
   accounts.add_routes(edit router)
   builds.add_routes(edit router)
   levels.add_routes(edit router)
