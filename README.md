@@ -37,7 +37,7 @@ An upload is a whole picture of the game, with a `label` that no other build has
 - Each of its `references` goes `from` one path `to` another. With `"essential": true` it's never suggested. With `"deferred": true` the game loads it later, so it isn't followed. Loading a reference later thus frees the same bytes as cutting it.
 - Each of its `levels` has a `name`, and the `roots` that it starts from.
 
-A build may have 250,000 assets, a million references and 500 levels, in 192 MiB of JSON. A path or a level's name may have 1,000 bytes, and the assets' paths 64 MiB in all. A size, a budget or an exception is at most 1 TiB. On a build of the largest size, whose every level loaded everything, an upload took 19 to 34 s, 100 suggestions took 4 to 9 s, and the server's memory peaked at 1 GB.
+A build may have 250,000 assets, a million references and 500 levels, in 192 MiB of JSON. A path or a level's name may have 1,000 bytes, and the assets' paths 64 MiB in all. A size, a budget or an exception is at most 1 TiB. On a build of the largest size, whose every level loaded everything, an upload took 19 to 34 s, 100 suggestions took 4 to 9 s, and the server's memory peaked at 1 GB. Uploads that overlap each take their own memory, which came to 5 GB for four of the heaviest.
 
 ## Routes
 All but `GET /healthz` need a bearer token. A route that looks at a build uses the latest, or the one in `?build=ID`. The lists of accounts, builds, essentials and exceptions are paged: pass a reply's `next` as `?after=`. To retry a write safely, send it with an `Idempotency-Key` header.
@@ -48,7 +48,7 @@ All but `GET /healthz` need a bearer token. A route that looks at a build uses t
 | `GET /levels/NAME/assets` | anyone | All that the level loads, by `?offset=` and `?limit=`. Each asset has the nearest other that it's `held_only_through`, and its `held_bytes`, which is what would go with it. `?only_through=PATH` lists those held only through that asset |
 | `GET /levels/NAME/why?asset=PATH` | anyone | A shortest chain of references to an asset |
 | `GET /levels/NAME/cuts` | anyone | The best 20 references to cut or load later, or up to `?limit=100`. Each is measured alone, so don't add them up |
-| `POST /levels/NAME/preview` | anyone | What up to 1,000 `cuts` would free together. It saves nothing |
+| `POST /levels/NAME/preview` | anyone | What up to 1,000 `cuts`, in 4 MiB of JSON, would free together. It saves nothing |
 | `PUT /levels/NAME/budget` | lead | Sets the budget's `bytes` |
 | `GET /exceptions` | anyone | Newest first, by `?level=` and `?status=` |
 | `POST /exceptions` | artist, lead | Asks for `extra_bytes` for a `level`, with a `reason` and perhaps an `expires_at` |
@@ -96,4 +96,6 @@ These are in src/database.stet. They don't stop whoever owns the database from u
 - Reading an upload's JSON, the SQL that saves a build and reads it back, finding the build, the level and the marks, and sending the answers. src/answers.tests uploads two drawn builds, and compares each route's answers about their levels with the model's.
 - Finding a level's budget and exceptions, which is compared with a plain list after each of a series of drawn requests and decisions.
 - That a build is shown with the marks that were made before it arrived, even to a request that had to wait.
+- That uploads which overlap are listed in the order that they were saved, so that the last is the latest.
+- That nothing is saved with a token once it's revoked or replaced (9). src/accounts.tests ends a token during each kind of write.
 - Who may do what, and that an upload is whole or absent after a crash.
