@@ -1,4 +1,4 @@
-import ./model { Sketch, Small }
+import ./model { Sketch, Small, SmallAsset }
 
 // An asset holds just what would be unloaded without it.
 fn check_assets(sketch: Sketch) {
@@ -19,6 +19,22 @@ fn check_references(sketch: Sketch) {
   total = sketch.total()
   for at in 0..sketch.arrows.size {
     expect holders.bytes_through_reference(at) == total - sketch.without_arrow(at).total()
+  }
+}
+
+// Whatever has been cut, an asset's ways in are the model's, and cutting them frees what it holds.
+fn check_ways_in(sketch: Sketch, cut: Set<Size>) {
+  holders = Holders(sketch.graph(), sketch.roots, cut)
+  rest = sketch.without_arrows(cut.keys().map(at => sketch.arrows[at]))
+  for asset, ways in holders.ways_in {
+    arrows = ways.map(at => sketch.arrows[at])
+    if sketch.roots.has(asset) {
+      expect arrows == []
+    } else {
+      expect arrows == rest.ways_in(asset)
+      expect holders.bytes_through_asset(asset)
+        == rest.total() - rest.without_arrows(arrows).total()
+    }
   }
 }
 
@@ -46,6 +62,19 @@ test "what each reference holds, in a small level" (small: Small) {
 
 test "what each reference holds, in a large level" (seed: Int) {
   check_references(model.large(seed))
+}
+
+test "the ways in to each asset after some cuts, in a small level" (
+  small: Small,
+  cut: Set<SmallAsset>,
+) {
+  sketch = small.sketch().without_repeats()
+  check_ways_in(sketch, Set.of(cut.map(at => Size(at)).filter(at => at < sketch.arrows.size)))
+}
+
+test "the ways in to each asset after some cuts, in a large level" (seed: Int) {
+  sketch = model.large(seed).without_repeats()
+  check_ways_in(sketch, Set.of(List.filled_by(each(0, 4), at => Size(at))))
 }
 
 test "the chains of a small level" (small: Small) { check_chains(small.sketch()) }

@@ -84,6 +84,10 @@ pub fn Sketch.without_arrow(self, at: Size) -> Sketch {
   rest
 }
 
+pub fn Sketch.without_arrows(self, gone: [Arrow]) -> Sketch {
+  Sketch { ..self, arrows: @arrows.filter(arrow => not gone.has(arrow)) }
+}
+
 // Keeps the first arrow between each pair of assets.
 pub fn Sketch.without_repeats(self) -> Sketch {
   var seen = Set<(Int, Int)>(), rest = copy self
@@ -131,6 +135,12 @@ pub fn Sketch.holders(self) -> List<Set<Int>> {
 pub fn nearest(holders: [Set<Int>], asset: Int) -> Int? {
   all = holders[asset].keys()
   copy all.first_where(one => all.all(other => other == one or holders[one].has(other)))
+}
+
+// The arrows to an asset from those that would stay loaded without it.
+pub fn Sketch.ways_in(self, asset: Int) -> List<Arrow> {
+  staying = @loaded(deleted: asset)
+  @arrows.filter(arrow => arrow.to == asset and staying.has(arrow.from))
 }
 
 // The fewest arrows that lead from a root to each loaded asset.
