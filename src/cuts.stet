@@ -28,7 +28,7 @@ spec fn is_honest(level: Level, cut: Cut) -> Bool {
   }
 }
 
-spec fn may_suggest(level: Level, marks: Marks, reference: Reference) -> Bool {
+pub spec fn may_suggest(level: Level, marks: Marks, reference: Reference) -> Bool {
   not reference.is_essential and every (from, to) in marks { not level.names(from, to, reference) }
 }
 

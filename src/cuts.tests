@@ -1,12 +1,5 @@
 import ./asset_graph { AssetGraph, Reference }
-import ./model { Sketch, Small, SmallAsset }
-
-// Each asset's path is its number.
-fn numbered(take assets: AssetGraph, take roots: List<Size>) -> Level {
-  paths = Set.of(List.filled_by(assets.sizes.size, asset => "{asset}"))
-  total_bytes = assets.total_bytes(roots, Set())
-  Level.of(1, paths, assets, roots, total_bytes) else panic("a test's level repeats a pair")
-}
+import ./model { Sketch, Small, SmallAsset, numbered }
 
 fn check_suggestions(sketch: Sketch, marked: [(Size, Size)], limit: Size) {
   expected = sketch.best_cuts(marked)

@@ -70,7 +70,7 @@ fn choose_references(level: Level, marks: Marks, estimates: [Int], limit: Size) 
   chosen
 }
 
-fn is_open_to_cut(level: Level, marks: Marks, reference: Reference) -> Bool {
+pub fn is_open_to_cut(level: Level, marks: Marks, reference: Reference) -> Bool {
   claim result == may_suggest(level, marks, reference)
 
   not reference.is_essential

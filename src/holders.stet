@@ -87,6 +87,20 @@ pub fn Holders.nearest(self, asset: Size) -> Size? {
   if node < @asset_count { node } else { none }
 }
 
+// For each asset, whether it's one of those `wanted`, or one of them is held only through it.
+pub fn Holders.needed_for(self, wanted: [Size]) -> List<Bool> {
+  var is_needed = List.filled(@asset_count, false)
+  for asset in wanted {
+    var next: Size? = asset
+    while next is some(holder) and not is_needed[holder] {
+      is_needed[holder] = true
+      next = @nearest(holder)
+    }
+  }
+
+  is_needed
+}
+
 // The assets along a shortest chain of references, from a root to `asset`, if it's loaded.
 pub fn shortest_chain(assets: AssetGraph, roots: [Size], asset: Size) -> List<Int>? {
   nodes = level_graph(assets, roots, Set())

@@ -36,9 +36,14 @@ pub spec fn Level.names(self, from: Str, to: Str, reference: Reference) -> Bool 
 
 pub fn Level.path(self, asset: Size) -> Text { @paths.key_at(asset) }
 
-pub fn Level.find_asset(self, path: Str) -> Size {
-  @paths.position(path) else fail error.not_found("The build has no such asset.")
+pub fn Level.link(self, at: Size) -> Link {
+  reference = @assets.references[at]
+  Link { from: @path(reference.from), to: @path(reference.to) }
 }
+
+pub fn no_such_asset() -> error.Error { error.not_found("The build has no such asset.") }
+
+pub fn Level.find_asset(self, path: Str) -> Size { @paths.position(path) else fail no_such_asset() }
 
 pub fn no_such_reference() -> error.Error { error.not_found("The build has no such reference.") }
 

@@ -1,6 +1,7 @@
 // Generated levels, and a slow, plain account of what they load, to compare the program with.
 import random
 import ./asset_graph { AssetBytes, AssetGraph, Reference }
+import ./level { Level }
 
 pub data Arrow { from: Size, to: Size, is_essential: Bool }
 pub data Sketch { sizes: List<AssetBytes>, arrows: List<Arrow>, roots: List<Size> }
@@ -76,6 +77,13 @@ pub fn Sketch.graph(self) -> AssetGraph {
     to: arrow.to,
     is_essential: arrow.is_essential,
   }))
+}
+
+// Each asset's path is its number.
+pub fn numbered(take assets: AssetGraph, take roots: List<Size>) -> Level {
+  paths = Set.of(List.filled_by(assets.sizes.size, asset => "{asset}"))
+  total_bytes = assets.total_bytes(roots, Set())
+  Level.of(1, paths, assets, roots, total_bytes) else panic("a test's level repeats a pair")
 }
 
 pub fn Sketch.without_arrow(self, at: Size) -> Sketch {
@@ -170,6 +178,50 @@ pub fn Sketch.best_cuts(self, marked: [(Size, Size)]) -> List<(Arrow, Int)> {
   }
 
   cuts.sorted_by(((_, freed_bytes)) => -freed_bytes)
+}
+
+// ## Planning
+
+pub data Unloading { asset: Int, arrows: List<Arrow>, freed_bytes: Int, remaining_bytes: Int }
+pub data Rules { marked: List<(Size, Size)>, keep: List<Size>, max_cuts: Int }
+
+// Tries unloading every asset, and returns the steps that are allowed, in the order of the assets.
+pub fn Sketch.allowed_steps(self, rules: Rules) -> List<Unloading> {
+  (loaded, total) = (@loaded(), @total())
+  var steps = List<Unloading>()
+  for asset in 0..@sizes.size {
+    arrows = @ways_in(asset)
+    if @roots.has(asset) or arrows.size > rules.max_cuts { continue }
+    if arrows.any(arrow => arrow.is_essential or rules.marked.has((arrow.from, arrow.to))) {
+      continue
+    }
+
+    rest = @without_arrows(arrows)
+    unloaded = loaded.difference(rest.loaded())
+    remaining_bytes = rest.total()
+    if remaining_bytes < total and not rules.keep.any(kept => unloaded.has(kept)) {
+      steps.push(Unloading { asset, arrows, freed_bytes: total - remaining_bytes, remaining_bytes })
+    }
+  }
+
+  steps
+}
+
+// Returns the steps and the outcome. `listed` has the assets in the order of the upload.
+pub fn Sketch.plan(self, target: Int, rules: Rules, listed: [Size]) -> (List<Unloading>, Text) {
+  var rest = copy self, steps = List<Unloading>()
+  loop {
+    if rest.total() <= target { return (steps, "reached") }
+    if steps.size == 20 { return (steps, "step_limit") }
+
+    ranked = rest.allowed_steps(rules).sorted_by(step => {
+      (-step.freed_bytes, step.arrows.size, listed.find(step.asset) else panic("it's listed"))
+    })
+
+    best = ranked.first() else return (steps, "no_step_left")
+    rest = rest.without_arrows(best.arrows)
+    steps.push(best)
+  }
 }
 
 test "large levels have long lines of holders, shared assets and many cuts" {
