@@ -10,7 +10,7 @@ fn suggested(reply: Reply) -> List<(Text, Text, Int)> {
 }
 
 fn preview(client: TestClient, pairs: [(Str, Str)]) -> Reply {
-  plan = Plan { cuts: pairs.map(((from, to)) => Link { from, to }) }
+  plan = CutsToPreview { cuts: pairs.map(((from, to)) => Link { from, to }) }
   client.post("/levels/cellar/preview", json.encode(plan))
 }
 

@@ -35,6 +35,12 @@ fn report(edit tx: Tx, levels: sql.Rows<Levels>) -> List<LevelReport> {
   })
 }
 
+fn report_on(edit tx: Tx, build: Int, name: Str) -> LevelReport {
+  [level] =
+    report(edit tx, access.levels_of(build).where("name = {name}")) else fail builds.no_such_level()
+  level
+}
+
 data LevelList is Json { build: Int, items: List<LevelReport> }
 
 fn list_levels(_: SignedIn<User>, edit tx: Tx, which: WhichBuild) -> LevelList {
@@ -51,9 +57,12 @@ fn show_level(
   which: WhichBuild,
 ) -> OneLevel {
   build = which.find(edit tx)
-  [level] = report(edit tx, access.levels_of(build).where("name = {name.text}"))
-    else fail builds.no_such_level()
-  OneLevel { build, level: Flat(level) }
+  OneLevel { build, level: Flat(report_on(edit tx, build, name.text)) }
+}
+
+pub fn standing_of(edit tx: Tx, name: Str, which: WhichBuild) -> Standing {
+  build = which.find(edit tx)
+  report_on(edit tx, build, name).standing.value
 }
 
 data NewBudget is Json { bytes: BudgetBytes }

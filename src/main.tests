@@ -24,6 +24,12 @@ fn set_up_team(name: Str) -> Customer {
   _ = lead.put("/levels/cellar/budget", `{"bytes": 57000}`)
   for page in ["", "/assets", "/cuts", "/why?asset=bark"] { _ = artist.get("/levels/cellar{page}") }
   _ = artist.post("/levels/cellar/preview", `{"cuts": [{"from": "forest", "to": "oak"}]}`)
+  for goal in [
+    `{"target_bytes": 900, "keep": ["oak"], "max_cuts": 2}`,
+    `{"cuts": [{"from": "forest", "to": "oak"}]}`,
+  ] {
+    _ = artist.post("/levels/cellar/plan", goal)
+  }
 
   wish = json.object().put("level", "cellar").put("extra_bytes", 9).put("reason", name).finish()
   _ = lead.post("/exceptions/{artist.post("/exceptions", wish).int_at("id")}/approve", "")

@@ -32,6 +32,9 @@ pub data Standing {
 
 pub Standing is Json { writes_null = true }
 
+// The most that the level may load, if it has a budget.
+pub fn Standing.allowed_bytes(self) -> Int? { (try @budget_bytes) + @exception_bytes }
+
 spec fn granted(exceptions: [Terms], now: Moment) -> Int {
   exceptions.sum(terms => match (terms.status, terms.expires_at) {
     (:approved, none) => terms.extra_bytes
