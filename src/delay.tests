@@ -40,16 +40,39 @@ pub fn hold_up<A: Owned, B: Owned>(
   slow: concurrent fn() -> A,
   meanwhile: concurrent fn() -> B,
 ) -> (A, B) {
-  (_, results) = tasks.all(
-    () => keep_gate_shut(writes, 2s),
-    () => {
+  overlap(() => keep_gate_shut(writes, 2s), slow, meanwhile)
+}
+
+fn overlap<A: Owned, B: Owned>(
+  obstacle: concurrent fn(),
+  slow: concurrent fn() -> A,
+  meanwhile: concurrent fn() -> B,
+) -> (A, B) {
+  (_, results) = tasks.all(obstacle, () => {
+    wait(500ms)
+    tasks.all(slow, () => {
       wait(500ms)
-      tasks.all(slow, () => {
-        wait(500ms)
-        meanwhile()
-      })
-    },
-  )
+      meanwhile()
+    })
+  })
 
   results
+}
+
+// Runs `slow`, which is held up for over a second as it reads a build's graph. `meanwhile` starts
+// during that.
+pub fn hold_up_graph<A: Owned, B: Owned>(
+  slow: concurrent fn() -> A,
+  meanwhile: concurrent fn() -> B,
+) -> (A, B) {
+  overlap(() => lock_graphs(2s), slow, meanwhile)
+}
+
+fn lock_graphs(time: Duration) {
+  with db.Pool = db.new_pool(), Db = test_db.of_scene() {
+    db.bulk_transaction(tx => {
+      _ = tx.execute_and_count("do $$ begin lock table build_graph; end $$")
+      _ = tasks.sleep(time)
+    })
+  }
 }

@@ -56,7 +56,8 @@ pub fn inspect_with<T: Copy + Owned, R: Copy + Owned>(
   answer: pure fn(Level, T) -> R fails error.Error,
 ) -> R {
   semaphore.with_permit(Turns, () => {
-    (stored, more) = db.snapshot(tx => (read_level(edit tx, name, which), read_more(edit tx)))
+    // The graph may take seconds, so it's read last. The clock doesn't stop for a snapshot.
+    (more, stored) = db.snapshot(tx => (read_more(edit tx), read_level(edit tx, name, which)))
     request.compute(() => answer(stored.assemble(), more))
   }) catch tasks.CancelReason(_) {
     fail error.unavailable("The server is busy.")

@@ -1,7 +1,10 @@
 // The plan's route. The replies have their own types here, written from the ticket.
 import json { Json }
 import keys
+import tasks
 import server/scenarios { Reply, TestClient, anonymous, wait }
+import ./delay
+import ./inspection
 import ./studio { admin, hire, with_server }
 
 with scenarios, Keys, keys.KeyChecks = studio.secrets()
@@ -187,6 +190,47 @@ test "a mark only rules out the steps that would cut its reference" {
     expect lines(plan(ann)) == [forest, radio, "reached"]
     mark(ann, "map", "forest")
     expect lines(plan(ann)) == by_single_cuts
+  })
+}
+
+test "a plan that's slow to read its build still uses the budget and exceptions of one moment" {
+  in_cellar((ann, lea) => {
+    // The second exception is approved before the first expires, so one of them always stands.
+    _ = lea.post("/exceptions/{ask_for(ann, 5800, Clock.now() + 1500ms)}/approve", "")
+    second = ask_for(ann, 7000)
+    (reply, _) = delay.hold_up_graph(
+      () => plan(ann),
+      () => {
+        expect lea.post("/exceptions/{second}/approve", "").status() == 200
+        expect lea.put("/levels/cellar/budget", `{"bytes": 1}`).status() == 204
+      },
+    )
+
+    expect reply.int_at("target_bytes") == 6800
+    expect plan(ann).int_at("target_bytes") == 7001
+  })
+}
+
+test "artists who plan while a mark, a budget and a build arrive each see one moment" {
+  in_cellar((ann, lea) => {
+    (robot, first) = (hire("robot", :builder), plan(ann).int_at("build"))
+    replies = tasks.map_index(30 * inspection.max_at_once, turn => {
+      if turn == 0 {
+        mark(ann, "map", "forest")
+        expect lea.put("/levels/cellar/budget", `{"bytes": 900}`).status() == 204
+        expect robot.post("/builds", cellar.replace(`"label": "cellar"`, `"label": "2"`)).status()
+          == 201
+      }
+
+      plan(ann)
+    })
+
+    expect replies.count(reply => reply.int_at("build") != first) > 1
+    for reply in replies {
+      has_budget = reply.int_at("target_bytes") == 900
+      if reply.int_at("build") != first { expect has_budget }
+      if has_budget { expect lines(reply) == by_single_cuts }
+    }
   })
 }
 
