@@ -5,7 +5,7 @@ import keys
 import random { Rng }
 import server/scenarios { Reply, TestClient }
 import ./asset_graph { AssetBytes }
-import ./model { Arrow, Sketch }
+import ./model { Arrow, Rules, Sketch }
 import ./studio { hire, with_server }
 
 with scenarios, Keys, keys.KeyChecks = studio.secrets()
@@ -122,20 +122,53 @@ fn Asker.check_cuts(self, sketch: Sketch, marked: [(Size, Size)]) {
 data SentLink { from: Text, to: Text }
 data SentPlan is Json { cuts: List<SentLink> }
 
-fn Asker.preview(self, cut: [Arrow]) -> Reply {
-  plan = SentPlan {
-    cuts: cut.map(arrow => SentLink { from: path(arrow.from), to: path(arrow.to) }),
-  }
+fn link(arrow: Arrow) -> SentLink { SentLink { from: path(arrow.from), to: path(arrow.to) } }
 
-  @client.post(@url("/preview"), json.encode(plan))
+fn Asker.preview(self, cut: [Arrow]) -> Reply {
+  @client.post(@url("/preview"), json.encode(SentPlan { cuts: cut.map(link) }))
 }
 
 fn Asker.check_preview(self, sketch: Sketch, cut: [Arrow]) {
-  rest = Sketch { ..sketch, arrows: sketch.arrows.filter(arrow => not cut.has(arrow)) }
+  rest = sketch.without_arrows(cut)
   reply = @answer(@preview(cut))
   expect reply.int_at("total_bytes") == sketch.total()
   expect reply.int_at("remaining_bytes") == rest.total()
   expect reply.int_at("freed_bytes") == sketch.total() - rest.total()
+}
+
+data SentGoal is Json { target_bytes: Int, cuts: List<SentLink>, keep: List<Text>, max_cuts: Int }
+data ShownStep is Json { asset: Text, cuts: List<SentLink>, freed_bytes: Int, remaining_bytes: Int }
+
+fn Asker.check_plan(
+  self,
+  sketch: Sketch,
+  listed: [Size],
+  own: [Arrow],
+  target_bytes: Int,
+  rules: Rules,
+) {
+  keep = rules.keep.map(asset => path(asset))
+  goal = SentGoal { target_bytes, cuts: own.map(link), keep, max_cuts: rules.max_cuts }
+  reply = @client.post(@url("/plan"), json.encode(goal))
+
+  start = sketch.without_arrows(own)
+  unloaded = sketch.loaded().difference(start.loaded())
+  if rules.keep.first_where(asset => unloaded.has(asset)) is some(lost) {
+    expect reply.status() == 400 and reply.text_at("asset") == path(lost)
+    return
+  }
+
+  (steps, outcome) = start.plan(target_bytes, rules, listed)
+  expect @answer(reply).text_at("outcome") == outcome
+  expect reply.int_at("total_bytes") == sketch.total()
+    and reply.int_at("start_bytes") == start.total()
+  expect reply.int_at("remaining_bytes") == start.total() - steps.sum(step => step.freed_bytes)
+  expect json.decode<List<ShownStep>>(reply.json_at("steps")) == steps.map(step => ShownStep {
+    asset: path(step.asset),
+    cuts: step.arrows.map(link),
+    freed_bytes: step.freed_bytes,
+    remaining_bytes: step.remaining_bytes,
+  })
 }
 
 data ShownAsset is Json { path: Text, bytes: Int, held_bytes: Int, held_only_through: Text? }
@@ -197,6 +230,13 @@ fn Asker.check_level(self, upload: Upload, level: Int, marked: [(Size, Size)], e
     rng.choice(sketch.loaded().keys()) else panic("it has a root"),
   )
   for asset in rng.sample(upload.listed, 2) { @check_why(sketch, asset) }
+
+  target_bytes = if rng.chance(0.6) { 0 } else { rng.between(0, min(sketch.total(), 1 << 40)) }
+  @check_plan(sketch, upload.listed, rng.sample(sketch.arrows, rng.below(3)), target_bytes, Rules {
+    marked: copy marked,
+    keep: rng.sample(upload.listed, rng.below(6)),
+    max_cuts: rng.between(1, 4),
+  })
 
   // A reference that's deferred in every mention can't be previewed.
   if upload.mentions.first_where(mention => not has_pair(sketch, mention.arrow)) is some(deferred) {
