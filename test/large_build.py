@@ -3,6 +3,7 @@
 
 With --largest, the build is the largest that the server takes.
 """
+import copy
 import json
 import os
 import random
@@ -11,7 +12,7 @@ import sys
 import time
 import urllib.error
 import urllib.request
-from collections import Counter
+from collections import Counter, defaultdict
 from concurrent.futures import ThreadPoolExecutor
 
 ASSETS = 250_000 if "--largest" in sys.argv else 50_000
@@ -71,7 +72,7 @@ class Game:
             "levels": [{"name": f"level{n}", "roots": [self.paths[0]]} for n in range(LEVELS)],
         }
 
-    def total(self, cut=()):
+    def loaded(self, cut=()):
         loaded, pending = {0}, [0]
         while pending:
             source = pending.pop()
@@ -79,7 +80,19 @@ class Game:
                 if target not in loaded and (source, target) not in cut:
                     loaded.add(target)
                     pending.append(target)
-        return sum(self.sizes[asset] for asset in loaded)
+        return loaded
+
+    def total(self, cut=()):
+        return sum(self.sizes[asset] for asset in self.loaded(cut))
+
+    def without(self, cut):
+        """The game with just the references that are still followed, in the same order."""
+        rest, loaded = copy.copy(self), self.loaded(cut)
+        rest.pairs = [pair for pair in self.pairs if pair[0] in loaded and pair not in cut]
+        rest.targets = [[] for _ in range(ASSETS)]
+        for source, target in rest.pairs:
+            rest.targets[source].append(target)
+        return rest
 
 
 class Holders:
@@ -123,6 +136,50 @@ class Holders:
         cuts = [pair for pair in cuts if not self.game.is_essential(pair)]
         return sorted(cuts, key=lambda pair: -self.held_bytes[pair[1]])
 
+    def best_step(self, keep, max_cuts):
+        """The asset that a plan unloads next, and the references that it cuts."""
+        ways_in = defaultdict(list)
+        for pair in self.game.pairs:
+            if self.common(*pair) != pair[1]:
+                ways_in[pair[1]].append(pair)
+        for asset in keep:
+            while asset is not None:
+                ways_in.pop(asset, None)
+                asset = self.nearest[asset]
+        allowed = [
+            (asset, pairs)
+            for asset, pairs in ways_in.items()
+            if len(pairs) <= max_cuts and not any(map(self.game.is_essential, pairs))
+        ]
+        return min(allowed, key=lambda step: (-self.held_bytes[step[0]], len(step[1]), step[0]))
+
+
+def check_plan(game, token):
+    """Asks for 20 steps, with as many cuts and kept assets as a plan may have."""
+    rng = random.Random(2)
+    cut = set(rng.sample(sorted(game.pairs), 1000))
+    keep = rng.sample(sorted(game.loaded(cut)), 1000)
+    plan = call(token, "POST", "/levels/level0/plan", {
+        "target_bytes": 0,
+        "cuts": list(map(game.link, cut)),
+        "keep": [game.paths[asset] for asset in keep],
+        "max_cuts": 10,
+    })
+    assert plan["outcome"] == "step_limit" and len(plan["steps"]) == 20
+    assert plan["total_bytes"] == game.total() and plan["start_bytes"] == game.total(cut)
+
+    remaining = plan["start_bytes"]
+    for at, step in enumerate(plan["steps"]):
+        pairs = [(game.position[link["from"]], game.position[link["to"]]) for link in step["cuts"]]
+        if at in (0, 19):
+            best = Holders(game.without(cut)).best_step(keep, 10)
+            assert (game.position[step["asset"]], pairs) == best
+        cut.update(pairs)
+        remaining -= step["freed_bytes"]
+        assert step["remaining_bytes"] == remaining == game.total(cut)
+        assert not any(map(game.is_essential, pairs))
+    assert plan["remaining_bytes"] == remaining and game.loaded(cut).issuperset(keep)
+
 
 def check(game):
     token = call(ADMIN_TOKEN, "POST", "/accounts", {"name": "machine", "role": "builder"})["token"]
@@ -147,6 +204,8 @@ def check(game):
     plan = set(pairs) | set(list(game.pairs)[:900])
     preview = call(token, "POST", "/levels/level0/preview", {"cuts": list(map(game.link, plan))})
     assert preview["remaining_bytes"] == game.total(plan)
+
+    check_plan(game, token)
 
     assets = get("/levels/level0/assets?limit=10000")
     assert assets["count"] == ASSETS and assets["items"][0]["held_bytes"] == total
