@@ -37,6 +37,11 @@ pub spec fn Level.names(self, from: Str, to: Str, reference: Reference) -> Bool 
 pub fn Level.path(self, asset: Size) -> Text { @paths.key_at(asset) }
 
 pub fn Level.link(self, at: Size) -> Link {
+  require at < @assets.references.size
+  claim every other, reference in @assets.references {
+    @names(result.from, result.to, reference) == (other == at)
+  }
+
   reference = @assets.references[at]
   Link { from: @path(reference.from), to: @path(reference.to) }
 }
