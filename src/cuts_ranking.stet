@@ -55,6 +55,7 @@ fn choose_references(level: Level, marks: Marks, estimates: [Int], limit: Size) 
   ranked = rank_references(estimates)
   var chosen = List<Size>()
   for count, at in ranked {
+    // What's been chosen is better than all that's still to come.
     invariant every done in chosen {
       every later in count..ranked.size { outranks(estimates, done, ranked[later]) }
     }

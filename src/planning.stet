@@ -131,9 +131,12 @@ pub fn plan(level: Level, marks: Marks, goal: Goal) -> Plan {
   start_bytes = level.assets.total_bytes(level.roots, cut)
   var steps = List<Step>(), remaining_bytes = start_bytes
   while remaining_bytes > goal.target_bytes and steps.size < max_steps {
+    // `cut` is the set that `leaves` speaks of, for the steps so far.
     invariant is_cut_by(level, goal, steps, cut) and spares(level, goal.keep, cut)
     invariant remaining_bytes == level.assets.total(level.roots, cut)
     invariant remaining_bytes == start_bytes - freed_by(steps) and steps.size <= 20
+
+    // A later step leaves the promises of the earlier ones as they were.
     invariant every at, step in steps {
       leaves(level, goal, steps[..at + 1], step.remaining_bytes)
         and step.remaining_bytes == start_bytes - freed_by(steps[..at + 1])
