@@ -39,6 +39,27 @@ An upload is a whole picture of the game, with a `label` that no other build has
 
 A build may have 250,000 assets, a million references and 500 levels, in 192 MiB of JSON. A path or a level's name may have 1,000 bytes, and the assets' paths 64 MiB in all. A size, a budget or an exception is at most 1 TiB. On a build of the largest size, whose every level loaded everything, an upload took 19 to 34 s, 100 suggestions took 4 to 9 s, and the server's memory peaked at 1 GB. Uploads that overlap each take their own memory, which came to 5 GB for four of the heaviest.
 
+## A plan
+Suggestions overlap, and miss what two references hold between them. A plan is one list of work that adds up. This one keeps the oak, and so the bark too:
+
+    api $ANN /levels/cellar/plan --json '{"target_bytes": 53500, "keep": ["oak"]}'
+    # {"build":1,"total_bytes":57830,"target_bytes":53500,"start_bytes":57830,"steps":[
+    #   {"asset":"pine","cuts":[{"from":"forest","to":"pine"}],"freed_bytes":4000,"remaining_bytes":53830},
+    #   {"asset":"stone","cuts":[{"from":"forest","to":"stone"},{"from":"wall","to":"stone"}],"freed_bytes":500,"remaining_bytes":53330}
+    # ],"remaining_bytes":53330,"outcome":"reached"}
+
+The body may have 8 MiB, and each field is optional.
+- `target_bytes`, from 0 to 1 TiB, is the total to get down to. Without it, that's the level's budget plus the exceptions that still stand, and a level with no budget gets 400.
+- `cuts` has up to 1,000 references that you've decided to cut, as in a preview. `start_bytes` is the total without them.
+- `keep` has up to 1,000 paths of assets that must stay loaded. One that the build lacks gets 404, and one that the level doesn't load changes nothing. One that your own `cuts` unload gets 400, with its path as `asset`.
+- `max_cuts`, from 1 to 10 and 3 by default, is the most references that one step may cut.
+
+A step unloads one asset, with all that's held only through it, by cutting the references to it from the assets that would stay. It's allowed if the asset isn't a root, it has at most `max_cuts` references, none is essential or marked, it unloads nothing that's kept, and it frees something. Each step is the allowed one that frees the most after those before it, so the plan may not be the shortest. A tie goes to fewer references, and then to the asset that's first in the upload.
+
+The `outcome` is `reached` if the total is at or under the target, or else `step_limit` if there are 20 steps, or else `no_step_left`. To go on after 20 steps, add their references to your `cuts`.
+
+On four cores, a plan of 20 steps on a build of the largest size took 11 s in slow/largest_build.sh, and up to 28 s on other shapes, of which one long chain with many references back was the slowest. Four at once took up to 27 s each, and the server's memory peaked at 1.3 GB. A server reads four graphs at a time, so other questions about a level's contents then wait.
+
 ## Routes
 All but `GET /healthz` need a bearer token. A route that looks at a build uses the latest, or the one in `?build=ID`. The lists of accounts, builds, essentials and exceptions are paged: pass a reply's `next` as `?after=`. To retry a write safely, send it with an `Idempotency-Key` header.
 
@@ -49,6 +70,7 @@ All but `GET /healthz` need a bearer token. A route that looks at a build uses t
 | `GET /levels/NAME/why?asset=PATH` | anyone | A shortest chain of references to an asset |
 | `GET /levels/NAME/cuts` | anyone | The best 20 references to cut or load later, or up to `?limit=100`. Each is measured alone, so don't add them up |
 | `POST /levels/NAME/preview` | anyone | What up to 1,000 `cuts`, in 4 MiB of JSON, would free together. It saves nothing |
+| `POST /levels/NAME/plan` | anyone | Up to 20 steps that get the level down to its budget, or another target. It saves nothing |
 | `PUT /levels/NAME/budget` | lead | Sets the budget's `bytes` |
 | `GET /exceptions` | anyone | Newest first, by `?level=` and `?status=` |
 | `POST /exceptions` | artist, lead | Asks for `extra_bytes` for a `level`, with a `reason` and perhaps an `expires_at` |
@@ -78,13 +100,22 @@ Of every graph:
 - No cut is suggested twice, and there are no more than were asked for (src/cuts.stet).
 - **If no estimate is too low,** a cut that may be suggested and frees anything is only left out of a full list, in which every cut frees at least as much (4, src/cuts.stet). The estimates come from the graph library's dominator tree, and are only tested.
 
+Of every plan (src/planning.stet):
+- Its start, and what remains after each step and at the end, are exactly the level's total once the references that have been named so far are cut. It says `reached` just if that's at or under the target that was read for it, and has no step after that (10).
+- No step names a pair that the graph calls essential, or one among the marks that were read for it (11).
+- It has at most 20 steps, each of 1 to `max_cuts` of the graph's references, and says `step_limit` just if 20 weren't enough.
+- It's refused only if it names a reference or an asset that the graph lacks, or its own cuts unload a kept asset.
+
+The first of those relies on a check below. None says that a plan has any steps, or good ones, which is only tested.
+
 Of every budget:
 - A level is over budget just when the total that was read for it passes its budget plus those of the exceptions found for it that are approved and haven't expired (6, src/standing.stet).
 
 ### Checked on every call
-A request that fails one of these gets 500. The proofs about suggestions and previews rely on the first.
-- A level that's read for its cuts, a preview, its assets or a chain has no pair twice, and its stored total is its graph's (src/level.stet). `GET /levels` and `GET /levels/NAME` show the stored total without that check.
+A request that fails one of these gets 500. The proofs about suggestions, previews and plans rely on the first.
+- A level that's read for its cuts, a preview, a plan, its assets or a chain has no pair twice, and its stored total is its graph's (src/level.stet). `GET /levels` and `GET /levels/NAME` show the stored total without that check.
 - Each suggestion frees exactly its estimate. Given that, it's proved that each frees something, and that the best come first (src/cuts.stet).
+- After each step of a plan, a walk of the level finds that it freed exactly its bytes, and that each kept asset is still loaded. Given that, it's proved that the steps' bytes add up, and that no step unloads a kept asset (10 and 11, src/planning.stet).
 
 ### Checked by the database on every write
 These are in src/database.stet. They don't stop whoever owns the database from using `truncate`, or dropping a rule.
@@ -93,6 +124,8 @@ These are in src/database.stet. They don't stop whoever owns the database from u
 
 ### Only tested
 - The estimates, which assets are held only through which (5), that a chain is a shortest one, and the order of ties. These are compared with a plain model on drawn levels of up to 80 assets. The first three are also compared with another algorithm on one build of 50,000 assets, or of 250,000 in slow/largest_build.sh.
+- That each step of a plan is the best that's allowed (12), with just the references that bring in the asset that it names, and that `no_step_left` is true. Whole plans are compared with a model that tries every step, on the same drawn levels. On the large build, the first and last of 20 steps are compared with the other algorithm.
+- That a plan's target is the budget plus the exceptions that stand, and that it uses those, the marks and the build as they were at one moment.
 - Reading an upload's JSON, the SQL that saves a build and reads it back, finding the build, the level and the marks, and sending the answers. src/answers.tests uploads two drawn builds, and compares each route's answers about their levels with the model's.
 - Finding a level's budget and exceptions, which is compared with a plain list after each of a series of drawn requests and decisions.
 - That a build is shown with the marks that were made before it arrived, even to a request that had to wait.

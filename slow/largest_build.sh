@@ -1,5 +1,5 @@
 #!/bin/sh
-# Runs the largest build that's allowed through tmp/main, on a new database. It takes 90 s or so.
+# Runs the largest build that's allowed through tmp/main, on a new database. It takes 150 s or so.
 set -e
 cd "$(dirname "$0")/.."
 DATA=$(mktemp -d)
