@@ -40,9 +40,9 @@ An upload is a whole picture of the game, with a `label` that no other build has
 A build may have 250,000 assets, a million references and 500 levels, in 192 MiB of JSON. A path or a level's name may have 1,000 bytes, and the assets' paths 64 MiB in all. A size, a budget or an exception is at most 1 TiB. On a build of the largest size, whose every level loaded everything, an upload took 19 to 34 s, 100 suggestions took 4 to 9 s, and the server's memory peaked at 1 GB. Uploads that overlap each take their own memory, which came to 5 GB for four of the heaviest.
 
 ## A plan
-Suggestions overlap, and miss what two references hold between them. A plan is one list of work that adds up. This one keeps the oak, and so the bark too:
+Suggestions overlap, and miss what two references hold between them. A plan is one list of work that adds up. This one has to keep the oak and its bark:
 
-    api $ANN /levels/cellar/plan --json '{"target_bytes": 53500, "keep": ["oak"]}'
+    api $ANN /levels/cellar/plan --json '{"target_bytes": 53500, "keep": ["oak", "bark"]}'
     # {"build":1,"total_bytes":57830,"target_bytes":53500,"start_bytes":57830,"steps":[
     #   {"asset":"pine","cuts":[{"from":"forest","to":"pine"}],"freed_bytes":4000,"remaining_bytes":53830},
     #   {"asset":"stone","cuts":[{"from":"forest","to":"stone"},{"from":"wall","to":"stone"}],"freed_bytes":500,"remaining_bytes":53330}
