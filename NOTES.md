@@ -1,7 +1,7 @@
 # Notes
 
 ## Open questions
-None.
+- After a rename, which name should an exception's `level` show? The ticket doesn't say, and rule 8 keeps the record of what was asked. So `level` stays as it was asked, and a new field `renamed_to` has the name that it now counts for, if that's another.
 
 ## Rules that must always hold
 1. A level's total counts everything that the level loads, and each asset once, however many things refer to it.
@@ -16,12 +16,14 @@ None.
 10. After any number of a plan's steps, taken in order after my own cuts, the level's total is exactly what the plan says remains. So the steps' bytes add up, and `reached` is true.
 11. No step of a plan cuts an essential reference, or unloads an asset that I asked to keep.
 12. No allowed step frees more than the one that a plan takes at that point.
+13. A rename happens whole or not at all. No answer shows it half done, and two at once never hand the same budget to two levels.
+14. Just after a rename, the new name is allowed exactly what the old one was, plus its own exceptions. No exception ever counts for two levels.
 
 ## Other rules
 - One service holds one game, for one kind of headset. Uploads are saved one at a time, and the latest build is the one that was saved last, even if that's a slow or retried upload of an older version.
 - All accounts are trusted not to flood the service. Nothing limits how many builds, marks or requests for exceptions are kept, or how many uploads run at once.
 - One account's writes take turns. Revoking or replacing its token waits for those that have reached the database, and the rest get 401. A read that's under way may still be answered.
-- Paths and levels' names are compared byte for byte. Marks, budgets and exceptions go by those, so a rename leaves them behind, and nothing warns of it. A renamed level shows `no_budget`, and a marked reference is suggested again once one of its assets is renamed.
+- Paths and levels' names are compared byte for byte. Marks, budgets and exceptions go by those, so a new name in a build leaves them behind, and nothing warns of it. A level shows `no_budget` under its new name until a lead renames it here too, or sets one. A marked reference is suggested again once one of its assets is renamed.
 - An empty `?build=` means the latest build, and a query's unknown names are ignored.
 - An older build is shown with today's marks, budgets and exceptions.
 - Suggestions use the build and the marks as they were at one moment. A plan uses the budget and the exceptions of that moment too.
@@ -37,5 +39,7 @@ None.
 - If a plan's own `cuts` unload several kept assets, the 400 names the first of them in `keep`.
 - A mark, a budget or an exception is refused unless the build has that reference or level.
 - An exception is a number of extra bytes for one level, with a reason, and isn't tied to an asset.
+- A rename takes along exceptions of every status, even rejected, revoked and expired ones. Renaming back also takes those that the new name had of its own.
+- A rename doesn't ask whether the old name is gone from the build, or whether the two levels are alike.
 - A lead may approve their own request. Both names are recorded.
 - A level's approved exceptions add up, and stay when its budget changes. One that has expired is still listed as approved, but allows nothing.
