@@ -58,6 +58,7 @@ table Write | role: Role | method: Str | path: Str               | body: Str {
   mark      | :artist    | "POST"      | "/essentials"           | `{"from": "forest", "to": "oak", "reason": "x"}`
   unmark    | :lead      | "DELETE"    | "/essentials/1"         | ""
   budget    | :lead      | "PUT"       | "/levels/cellar/budget" | `{"bytes": 1}`
+  rename    | :lead      | "POST"      | "/levels/cellar/rename" | `{"to": "meadow"}`
   ask       | :artist    | "POST"      | "/exceptions"           | `{"level": "cellar", "extra_bytes": 1, "reason": "x"}`
   approve   | :lead      | "POST"      | "/exceptions/2/approve" | ""
   reject    | :lead      | "POST"      | "/exceptions/2/reject"  | ""
@@ -72,6 +73,7 @@ fn prepare_writes(write: Write) -> TestClient {
   lea = hire("lea", :lead)
   _ = hire("machine", :builder).post("/builds", game("1"))
   _ = lea.post("/essentials", `{"from": "room", "to": "painting", "reason": "x"}`)
+  _ = lea.put("/levels/cellar/budget", `{"bytes": 2}`)
   for _ in 0..2 { _ = Write.ask.send(lea) }
   _ = lea.post("/exceptions/1/approve", "")
   caller

@@ -1,5 +1,6 @@
 // How much each level of a build loads, and whether that's within its budget. A budget goes by the
 // level's name, so it holds in every build.
+import error
 import format { Flat }
 import json { Json }
 import sql { Row }
@@ -9,12 +10,14 @@ import server/verbs { Verbs }
 import ./access { Lead, Levels, User }
 import ./builds { WhichBuild }
 import ./exceptions
+import ./names { LevelName }
 import ./standing { BudgetBytes, Standing, judge }
 
 pub fn add_routes(edit router: http.Router<User>) {
   router.query("GET /levels", list_levels)
   router.query("GET /levels/:name*", show_level)
   router.change("PUT /levels/:name*/budget", set_budget)
+  router.change("POST /levels/:name*/rename", rename)
 }
 
 data LevelRow is Row { name: Text, total_bytes: Int, budget_bytes: BudgetBytes? }
@@ -74,4 +77,25 @@ fn set_budget(lead: Lead, edit tx: Tx, name: http.WithSlashes, which: WhichBuild
     values ({name.text}, {new.bytes}, {lead.id})
     on conflict (level) do update set bytes = excluded.bytes, set_by = excluded.set_by
     """)
+}
+
+fn has_budget(edit tx: Tx, level: Str) -> Bool {
+  tx.one<Text>("select level from {access.budgets()} where level = {level}") is not none
+}
+
+data NewName is Json { to: LevelName }
+
+fn rename(lead: Lead, edit tx: Tx, name: http.WithSlashes, which: WhichBuild, new: NewName) {
+  (from, to) = (name.text, new.to)
+  if to == from {
+    fail error.with_field(error.bad_request("must be another name"), "to")
+  }
+
+  which.require_level(edit tx, to)
+  if not has_budget(edit tx, from) { fail error.not_found("That level has no budget.") }
+  if has_budget(edit tx, to) {
+    fail error.conflict("The new name already has a budget.", code: "has_budget")
+  }
+
+  tx.execute("update {access.budgets_to_set(lead)} set level = {to} where level = {from}")
 }
