@@ -178,3 +178,9 @@ pub fn exceptions_to_request(_: ArtistOrLead) -> sql.Writable<Exceptions, sql.Ev
 }
 
 pub fn exceptions_to_decide(_: Lead) -> sql.Writable<Exceptions, sql.Everyone> { Exceptions.rows() }
+
+pub type Moves {}
+Moves is tables.Shared { name = "exception_move" }
+
+pub fn moves() -> sql.Rows<Moves> { Moves.rows().read_only() }
+pub fn moves_to_make(_: Lead) -> sql.Writable<Moves, sql.Everyone> { Moves.rows() }

@@ -90,6 +90,7 @@ fn studio_rows() -> List<List<Text?>> {
   test_db.rows("""
     select build::text from build union all select essential::text from essential
     union all select budget::text from budget
+    union all select exception_move::text from exception_move
     union all select budget_exception::text from budget_exception order by 1
     """)
 }

@@ -181,5 +181,30 @@ pub Migrations is db.Schema {
         alter table build alter column id set default next_build_id()
         """,
     ).ignorable(),
+    // An exception's row keeps the level that it was asked for. Once a rename has moved it, it
+    // counts for the one here instead. An older server would go on counting it for the first.
+    db.step(
+      "create_exception_move",
+      """
+        create table exception_move (
+          exception_id bigint primary key references budget_exception,
+          level text not null,
+          moved_by bigint not null references account)
+        """,
+    ).block_rollback(),
+    db_rules.on_insert(
+      "only_leads_move",
+      "exception_move",
+      "exists (select 1 from account where account.id = new.moved_by and account.role = 'lead')",
+    ),
+    db_rules.on_update(
+      "only_leads_move_again",
+      "exception_move",
+      """
+        new.exception_id = old.exception_id
+          and exists (select 1 from account where account.id = new.moved_by and account.role = 'lead')
+        """,
+    ),
+    db_rules.on_delete("moves_are_kept", "exception_move", "false"),
   ]
 }

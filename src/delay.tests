@@ -14,8 +14,8 @@ const gate: Sql = """
       if nextval('writes_left') = 0 then perform pg_advisory_xact_lock(0, 0); end if;
       return null;
     end $gate$;
-    foreach name in array
-        array['build', 'build_graph', 'build_level', 'essential', 'budget', 'budget_exception'] loop
+    foreach name in array array['build', 'build_graph', 'build_level', 'essential', 'budget',
+        'budget_exception', 'exception_move'] loop
       execute format('create trigger gate after insert or update or delete on %I '
         'execute function wait_at_gate()', name);
     end loop;

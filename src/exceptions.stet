@@ -1,5 +1,6 @@
 // Artists ask for extra bytes for a level, and leads decide.
 import error
+import format { Flat }
 import json { Json }
 import sql { Row }
 import server/db { Page, Tx }
@@ -38,17 +39,28 @@ data Exception is Row {
 
 Exception is Json { writes_null = true }
 
+// An exception's `level` is the one that it was asked for. If renames have taken it to another,
+// that's `renamed_to`, and it counts for that one alone.
+data Followed is Json, Row { exception: Flat<Exception>, renamed_to: Text? }
+
+fn followed() -> sql.Rows<Followed> {
+  """
+    select exception.*, nullif(move.level, exception.level) as renamed_to
+    from {access.exceptions()} exception
+    left join {access.moves()} move on move.exception_id = exception.id
+    """
+}
+
+fn counting_for(level: Str) -> sql.Rows<Followed> {
+  followed().where("coalesce(renamed_to, level) = {level}")
+}
+
 data Filter is http.Query { level: Text? = none, status: Status? = none }
 
-fn list_exceptions(
-  _: SignedIn<User>,
-  filter: Filter,
-  paging: owned.Wanted<100>,
-) -> Page<Exception> {
-  var rows = access.exceptions()
-  if filter.level is some(level) { rows = rows.where("level = {level}") }
+fn list_exceptions(_: SignedIn<User>, filter: Filter, paging: owned.Wanted<100>) -> Page<Followed> {
+  var rows = if filter.level is some(level) { counting_for(level) } else { followed() }
   if filter.status is some(status) { rows = rows.where("status = {status}") }
-  db.page<Exception>(rows, "id desc", paging.page())
+  db.page<Followed>(rows, "id desc", paging.page())
 }
 
 data NewException is Json {
@@ -84,7 +96,7 @@ fn advance(
   id: Int,
   from: Status,
   step: fn(edit Exception) fails error.Error,
-) -> Exception {
+) -> Followed {
   rows = access.exceptions_to_decide(lead)
   before = error.found(tx.find_for_update<Exception>(rows, id))
   if before.status != from {
@@ -94,7 +106,10 @@ fn advance(
   var after = before
   step(edit after)
   tx.save(rows, before, after)
-  after
+  renamed_to = tx.one<Text>("""
+    select renamed_to from {followed()} exception where id = {id} and renamed_to is not null
+    """)
+  Followed { exception: Flat(after), renamed_to }
 }
 
 fn Exception.decide(edit self, lead: Lead, status: Status) {
@@ -103,7 +118,7 @@ fn Exception.decide(edit self, lead: Lead, status: Status) {
   @decided_at = Clock.now()
 }
 
-fn approve(lead: Lead, edit tx: Tx, id: Int) -> Exception {
+fn approve(lead: Lead, edit tx: Tx, id: Int) -> Followed {
   advance(lead, edit tx, id, :pending, exception => {
     if has_expired(exception.expires_at, Clock.now()) {
       fail error.conflict("The exception has expired.", code: "expired")
@@ -113,11 +128,11 @@ fn approve(lead: Lead, edit tx: Tx, id: Int) -> Exception {
   })
 }
 
-fn reject(lead: Lead, edit tx: Tx, id: Int) -> Exception {
+fn reject(lead: Lead, edit tx: Tx, id: Int) -> Followed {
   advance(lead, edit tx, id, :pending, exception => exception.decide(lead, :rejected))
 }
 
-fn revoke(lead: Lead, edit tx: Tx, id: Int) -> Exception {
+fn revoke(lead: Lead, edit tx: Tx, id: Int) -> Followed {
   advance(lead, edit tx, id, :approved, exception => {
     exception.status = :revoked
     exception.revoked_by = lead.id
@@ -125,13 +140,26 @@ fn revoke(lead: Lead, edit tx: Tx, id: Int) -> Exception {
   })
 }
 
+pub fn any_for(edit tx: Tx, level: Str) -> Bool {
+  tx.one<Int>("select id from {counting_for(level)} exception limit 1") is not none
+}
+
+// Has all of one level's exceptions, of any status, count for another.
+pub fn move_all(lead: Lead, edit tx: Tx, from: Str, to: Str) {
+  tx.execute("""
+    insert into {access.moves_to_make(lead)} (exception_id, level, moved_by)
+    select id, {to}, {lead.id} from {counting_for(from)} exception
+    on conflict (exception_id) do update set level = excluded.level, moved_by = excluded.moved_by
+    """)
+}
+
 data LevelTerms is Row { level: Text, terms: Terms }
 
 pub fn approved_by_level(edit tx: Tx) -> Map<Text, List<Terms>> {
   var by_level = Map<Text, List<Terms>>()
   for found in tx.all<LevelTerms>("""
-    select level, extra_bytes, status, expires_at from {access.exceptions()}
-    where status = 'approved'
+    select coalesce(renamed_to, level) as level, extra_bytes, status, expires_at
+    from {followed()} exception where status = 'approved'
     """) {
     by_level.get_or_insert(found.level, []).push(found.terms)
   }

@@ -92,10 +92,14 @@ fn rename(lead: Lead, edit tx: Tx, name: http.WithSlashes, which: WhichBuild, ne
   }
 
   which.require_level(edit tx, to)
-  if not has_budget(edit tx, from) { fail error.not_found("That level has no budget.") }
+  if not has_budget(edit tx, from) and not exceptions.any_for(edit tx, from) {
+    fail error.not_found("That level has neither a budget nor an exception.")
+  }
+
   if has_budget(edit tx, to) {
     fail error.conflict("The new name already has a budget.", code: "has_budget")
   }
 
   tx.execute("update {access.budgets_to_set(lead)} set level = {to} where level = {from}")
+  exceptions.move_all(lead, edit tx, from, to)
 }

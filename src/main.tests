@@ -41,6 +41,7 @@ fn set_up_team(name: Str) -> Customer {
     never_changes: [
       ([artist, machine], "select * from budget"),
       ([artist, machine], "select * from budget_exception where status <> 'pending'"),
+      ([artist, machine], "select * from exception_move"),
       ([artist, lead], "select * from build"),
       ([machine], "select * from essential"),
       ([artist, lead, machine], "select id, name, role, token_hash::text from account"),

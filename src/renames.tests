@@ -1,8 +1,13 @@
 // Renaming a level, through the server.
 import json
 import keys
-import server/scenarios { Reply, TestClient, anonymous }
-import ./studio { admin, hire, with_server }
+import sql
+import server/db { Db }
+import server/scenarios { Reply, TestClient, anonymous, wait }
+import server/test_db
+import ./database
+import ./main
+import ./studio { admin, broken_rule, hire, with_server }
 
 with scenarios, Keys, keys.KeyChecks = studio.secrets()
 
@@ -127,5 +132,146 @@ test "a level with any name can be renamed, even once no build has it" {
     _ = upload(machine, "2", [("vault", "room")])
     expect rename(lea, name, "vault") == 204
     expect lea.get("/levels/vault").int_at("budget_bytes") == 1000
+  })
+}
+
+// The ids of a level's exceptions, newest first. It reads them in pages of two.
+fn listed(client: TestClient, level: Str, query: Str = "") -> List<Int> {
+  var ids = List<Int>(), after: Text = ""
+  loop {
+    page = client.get("/exceptions?level={level}&limit=2{query}{after}")
+    for at in 0..page.int_at("items.size") { ids.push(page.int_at("items.{at}.id")) }
+    if not page.contains(`"next":"`) { return ids }
+    after = "&after={page.text_at("next")}"
+  }
+}
+
+fn extra_for(client: TestClient, level: Str) -> Int {
+  client.get("/levels/{level}").int_at("exception_bytes")
+}
+
+// The crypt, the vault and the tomb each total 6,250 bytes, and have no budget. The artist's
+// account is number 2, and the lead's is 3.
+fn three_levels(scene: fn(TestClient, TestClient)) {
+  with_server(() => {
+    (ann, lea) = (hire("ann", :artist), hire("lea", :lead))
+    levels: [(Str, Str)] = [("crypt", "room"), ("vault", "room"), ("tomb", "room")]
+    _ = upload(hire("machine", :builder), "1", levels)
+    scene(ann, lea)
+  })
+}
+
+fn grant(lead: TestClient, level: Str, extra_bytes: Int, expires_at: Moment? = none) -> Int {
+  id = ask(lead, level, extra_bytes, expires_at)
+  expect decide(lead, id, "approve").status() == 200
+  id
+}
+
+test "exceptions count for the new name beside its own, and go on as they would have" {
+  three_levels((ann, lea) => {
+    set_budget(lea, "crypt", 1000)
+    (lasting, brief) = (grant(lea, "crypt", 5000), grant(lea, "crypt", 200, Clock.now() + 1m))
+    (own, other) = (grant(lea, "vault", 50), grant(lea, "tomb", 7))
+    (wanted, unwanted) = (ask(ann, "crypt", 3), ask(ann, "crypt", 4))
+    expect rename(lea, "crypt", "vault") == 204
+
+    expect extra_for(ann, "vault") == 5250
+    expect ann.get("/levels/vault").text_at("verdict") == "within_exceptions"
+    expect ann.post("/levels/vault/plan", "\{}").int_at("target_bytes") == 6250
+    expect listed(ann, "vault") == [unwanted, wanted, own, brief, lasting]
+    expect listed(ann, "vault", "&status=pending") == [unwanted, wanted]
+    expect listed(ann, "crypt").is_empty() and extra_for(ann, "crypt") == 0
+    expect listed(ann, "tomb") == [other] and extra_for(ann, "tomb") == 7
+
+    expect decide(lea, wanted, "approve").status() == 200
+    expect decide(lea, unwanted, "reject").status() == 200
+    expect extra_for(ann, "vault") == 5253
+    expect decide(lea, lasting, "revoke").status() == 200
+    expect extra_for(ann, "vault") == 253
+    wait(1m)
+    expect extra_for(ann, "vault") == 53 and extra_for(ann, "crypt") == 0
+  })
+}
+
+test "an exception of any status is enough for a rename, but not onto a budget" {
+  steps: [Str] = each([], ["approve"], ["reject"], ["approve", "revoke"])
+  three_levels((ann, lea) => {
+    id = ask(ann, "crypt", 1, Clock.now() + 1m)
+    for step in steps { expect decide(lea, id, step).status() == 200 }
+    wait(1m)
+
+    set_budget(lea, "tomb", 0)
+    expect rename(lea, "crypt", "tomb") == 409
+    expect rename(lea, "crypt", "vault") == 204
+    expect rename(lea, "crypt", "vault") == 404
+    expect listed(ann, "vault") == [id]
+    expect ann.get("/levels/vault").text_at("verdict") == "no_budget"
+  })
+}
+
+test "exceptions follow further renames, and leave alone a level that takes an earlier name" {
+  three_levels((ann, lea) => {
+    first = grant(lea, "crypt", 1)
+    expect rename(lea, "crypt", "vault") == 204
+    (second, newcomer) = (grant(lea, "vault", 10), grant(lea, "crypt", 100))
+    expect rename(lea, "vault", "tomb") == 204
+    expect ["crypt", "vault", "tomb"].map(level => extra_for(ann, level)) == [100, 0, 11]
+
+    expect rename(lea, "crypt", "vault") == 204
+    expect rename(lea, "tomb", "crypt") == 204
+    expect ["crypt", "vault", "tomb"].map(level => extra_for(ann, level)) == [11, 100, 0]
+    expect listed(ann, "crypt") == [second, first] and listed(ann, "vault") == [newcomer]
+  })
+}
+
+test "an exception keeps the record of what was asked, and says where it counts now" {
+  three_levels((ann, lea) => {
+    id = ask(ann, "crypt", 1)
+    before = ann.get("/exceptions").body
+    expect not before.contains("renamed_to")
+
+    expect rename(lea, "crypt", "vault") == 204
+    expect ann.get("/exceptions").body == before.replace("null}", `null,"renamed_to":"vault"}`)
+    expect rename(lea, "vault", "crypt") == 204
+    expect ann.get("/exceptions").body == before
+
+    expect rename(lea, "crypt", "tomb") == 204
+    approval = decide(lea, id, "approve")
+    expect approval.text_at("level") == "crypt" and approval.text_at("renamed_to") == "tomb"
+  })
+}
+
+test "a budget and an exception from before there were renames can be moved" {
+  older: [Sql] = [
+    "insert into account (name, role) values ('lou', 'lead')",
+    "insert into budget values ('crypt', 1000, 2)",
+    """
+      insert into budget_exception (level, extra_bytes, reason, status, requested_by)
+      values ('crypt', 50, 'Demo', 'pending', 2)
+      """,
+    "update budget_exception set status = 'approved', decided_by = 2, decided_at = now()",
+  ]
+  test_db.run(main.main, database.Migrations.steps[..23], inserts: older, () => {
+    lea = hire("lea", :lead)
+    _ = upload(hire("machine", :builder), "1", [("crypt", "room"), ("vault", "room")])
+    expect extra_for(lea, "crypt") == 50
+    expect rename(lea, "crypt", "vault") == 204
+    expect lea.post("/levels/vault/plan", "\{}").int_at("target_bytes") == 1050
+  })
+}
+
+test "the database refuses a move that no lead made" {
+  three_levels((ann, lea) => {
+    (_, _) = (ask(ann, "crypt", 1), ask(ann, "tomb", 1))
+    expect rename(lea, "crypt", "vault") == 204
+    with db.Pool = db.new_pool(), Db = test_db.of_scene() {
+      expect broken_rule(() => db.execute("insert into exception_move values (2, 'vault', 2)"))
+        == "only_leads_move"
+      expect broken_rule(() => db.execute("update exception_move set level = 'tomb', moved_by = 2"))
+        == "only_leads_move_again"
+      expect broken_rule(() => db.execute("update exception_move set exception_id = 2"))
+        == "only_leads_move_again"
+      expect broken_rule(() => db.execute("delete from exception_move")) == "moves_are_kept"
+    }
   })
 }
