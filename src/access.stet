@@ -184,3 +184,9 @@ Moves is tables.Shared { name = "exception_move" }
 
 pub fn moves() -> sql.Rows<Moves> { Moves.rows().read_only() }
 pub fn moves_to_make(_: Lead) -> sql.Writable<Moves, sql.Everyone> { Moves.rows() }
+
+pub type RenameCount {}
+RenameCount is tables.Shared { name = "rename_count" }
+
+// It's only a lock, so whoever may write anything else may have it.
+pub fn rename_count() -> sql.Writable<RenameCount, sql.Everyone> { RenameCount.rows() }

@@ -206,5 +206,10 @@ pub Migrations is db.Schema {
         """,
     ),
     db_rules.on_delete("moves_are_kept", "exception_move", "false"),
+    // It has one row, which rename_lock.stet explains.
+    db.step(
+      "create_rename_count",
+      "create table rename_count (renames bigint not null); insert into rename_count values (0)",
+    ),
   ]
 }

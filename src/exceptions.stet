@@ -12,6 +12,7 @@ import server/verbs { Verbs }
 import ./access { ArtistOrLead, Exceptions, Lead, User }
 import ./builds { WhichBuild }
 import ./names { LevelName, Reason }
+import ./rename_lock
 import ./standing { ExtraBytes, Status, Terms, has_expired }
 
 pub fn add_routes(edit router: http.Router<User>) {
@@ -80,6 +81,7 @@ fn request_exception(
     fail error.with_field(error.bad_request("has already passed"), "expires_at")
   }
 
+  rename_lock.hold_shared(edit tx)
   which.require_level(edit tx, new.level)
   Created(row.required(tx.execute_one<Exception>("""
     insert into {access.exceptions_to_request(person)}
@@ -97,6 +99,7 @@ fn advance(
   from: Status,
   step: fn(edit Exception) fails error.Error,
 ) -> Followed {
+  rename_lock.hold_shared(edit tx)
   rows = access.exceptions_to_decide(lead)
   before = error.found(tx.find_for_update<Exception>(rows, id))
   if before.status != from {

@@ -11,6 +11,7 @@ import ./access { Lead, Levels, User }
 import ./builds { WhichBuild }
 import ./exceptions
 import ./names { LevelName }
+import ./rename_lock
 import ./standing { BudgetBytes, Standing, judge }
 
 pub fn add_routes(edit router: http.Router<User>) {
@@ -71,6 +72,7 @@ pub fn standing_of(edit tx: Tx, name: Str, which: WhichBuild) -> Standing {
 data NewBudget is Json { bytes: BudgetBytes }
 
 fn set_budget(lead: Lead, edit tx: Tx, name: http.WithSlashes, which: WhichBuild, new: NewBudget) {
+  rename_lock.hold_shared(edit tx)
   which.require_level(edit tx, name.text)
   tx.execute("""
     insert into {access.budgets_to_set(lead)} (level, bytes, set_by)
@@ -91,6 +93,7 @@ fn rename(lead: Lead, edit tx: Tx, name: http.WithSlashes, which: WhichBuild, ne
     fail error.with_field(error.bad_request("must be another name"), "to")
   }
 
+  rename_lock.hold_alone(edit tx)
   which.require_level(edit tx, to)
   if not has_budget(edit tx, from) and not exceptions.any_for(edit tx, from) {
     fail error.not_found("That level has neither a budget nor an exception.")

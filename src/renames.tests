@@ -2,10 +2,12 @@
 import json
 import keys
 import sql
+import tasks
 import server/db { Db }
-import server/scenarios { Reply, TestClient, anonymous, wait }
+import server/scenarios { Reply, TestClient, anonymous, kill, start, wait }
 import server/test_db
 import ./database
+import ./delay { hold_up, hold_up_graph }
 import ./main
 import ./studio { admin, broken_rule, hire, with_server }
 
@@ -273,5 +275,224 @@ test "the database refuses a move that no lead made" {
         == "only_leads_move_again"
       expect broken_rule(() => db.execute("delete from exception_move")) == "moves_are_kept"
     }
+  })
+}
+
+// ## At the same time
+
+// Each level's budget and its exceptions' bytes, in the order crypt, tomb, vault.
+fn allowances(client: TestClient) -> List<(Text, Int)> {
+  levels = client.get("/levels")
+  List.filled_by(3, at => {
+    budget = if levels.text_at("items.{at}.verdict") == "no_budget" {
+      "none"
+    } else {
+      levels.json_at("items.{at}.budget_bytes")
+    }
+
+    (budget, levels.int_at("items.{at}.exception_bytes"))
+  })
+}
+
+test "no answer shows a rename half done" {
+  writes = each(1, 2)
+  three_levels((ann, lea) => {
+    set_budget(lea, "crypt", 1000)
+    id = grant(lea, "crypt", 50)
+    (status, seen) = hold_up(
+      writes,
+      () => rename(lea, "crypt", "vault"),
+      () => (allowances(ann), listed(ann, "crypt"), listed(ann, "vault")),
+    )
+
+    expect status == 204
+    expect seen == ([("1000", 50), ("none", 0), ("none", 0)], [id], [])
+    expect allowances(ann) == [("none", 0), ("none", 0), ("1000", 50)]
+  })
+}
+
+test "a plan that a rename overtakes has the budget and the exceptions of one moment" {
+  three_levels((ann, lea) => {
+    set_budget(lea, "crypt", 1000)
+    _ = grant(lea, "crypt", 50)
+    (plan, status) = hold_up_graph(
+      () => ann.post("/levels/crypt/plan", "\{}"),
+      () => rename(lea, "crypt", "vault"),
+    )
+    expect status == 204 and plan.int_at("target_bytes") == 1050
+  })
+}
+
+test "of two renames of one level at once, one takes everything and the other nothing" {
+  (writes, has_budget) = (each(1, 2), each(true, false))
+  three_levels((ann, lea) => {
+    if has_budget { set_budget(lea, "crypt", 1000) }
+    _ = grant(lea, "crypt", 50)
+    lou = hire("lou", :lead)
+    statuses =
+      hold_up(writes, () => rename(lea, "crypt", "vault"), () => rename(lou, "crypt", "tomb"))
+
+    all: (Text, Int) = (if has_budget { "1000" } else { "none" }, 50)
+    nothing: (Text, Int) = ("none", 0)
+    expect statuses == (204, 404) or statuses == (404, 204)
+    expect allowances(ann)
+      == if statuses == (204, 404) { [nothing, nothing, all] } else { [nothing, all, nothing] }
+  })
+}
+
+test "of two renames to one name at once, the second is refused and keeps what it had" {
+  writes = each(1, 2)
+  three_levels((ann, lea) => {
+    for (level, bytes) in [("crypt", 1), ("tomb", 2)] {
+      set_budget(lea, level, 1000 * bytes)
+      _ = grant(lea, level, bytes)
+    }
+
+    lou = hire("lou", :lead)
+    statuses =
+      hold_up(writes, () => rename(lea, "crypt", "vault"), () => rename(lou, "tomb", "vault"))
+
+    expect statuses == (204, 409)
+    expect allowances(ann) == [("none", 0), ("2000", 2), ("1000", 1)]
+  })
+}
+
+fn give(lead: TestClient, gift: Str, bytes: Int) {
+  if gift == "budget" { set_budget(lead, "crypt", bytes) } else { _ = grant(lead, "crypt", bytes) }
+}
+
+test "what a level is seen to be given while its rename is held up goes along too" {
+  (writes, had, gets) = (each(1, 2), each("budget", "exception"), each("budget", "exception"))
+  three_levels((ann, lea) => {
+    lou = hire("lou", :lead)
+    give(lou, had, 1)
+    (status, seen) = hold_up(
+      writes,
+      () => rename(lea, "crypt", "vault"),
+      () => {
+        give(lou, gets, 10)
+        allowances(ann)
+      },
+    )
+
+    // If the gift had to wait for the rename, then it's the crypt's, which starts afresh.
+    expect status == 204
+    is_renamed = seen[2] != ("none", 0)
+    expect allowances(ann) == if is_renamed { seen } else { seen.reversed() }
+  })
+}
+
+test "what a level is given while its rename waits for the lead's other write goes along too" {
+  (had, gets) = (each("budget", "exception"), each("budget", "exception"))
+  three_levels((ann, lea) => {
+    lou = hire("lou", :lead)
+    give(lou, had, 1)
+    (_, (status, seen)) = hold_up(
+      1,
+      () => lea.post("/essentials", `{"from": "room", "to": "wall", "reason": "x"}`),
+      () => tasks.all(
+        () => rename(lea, "crypt", "vault"),
+        () => {
+          wait(200ms)
+          give(lou, gets, 10)
+          allowances(ann)
+        },
+      ),
+    )
+
+    expect status == 204 and seen[2] == ("none", 0)
+    expect allowances(ann) == seen.reversed()
+  })
+}
+
+test "a request that's listed under the old name while a rename is held up goes along too" {
+  writes = each(1, 2)
+  three_levels((ann, lea) => {
+    set_budget(lea, "crypt", 1000)
+    first = ask(ann, "crypt", 1)
+    (status, (second, seen)) = hold_up(
+      writes,
+      () => rename(lea, "crypt", "vault"),
+      () => (ask(ann, "crypt", 2), listed(ann, "crypt")),
+    )
+
+    expect status == 204
+    expect listed(ann, "vault") == if seen == [second] { [first] } else { [second, first] }
+  })
+}
+
+test "a rename doesn't go onto a budget that the new name is seen to get meanwhile" {
+  writes = each(1, 2)
+  three_levels((ann, lea) => {
+    _ = grant(lea, "crypt", 50)
+    lou = hire("lou", :lead)
+    (status, seen) = hold_up(
+      writes,
+      () => rename(lea, "crypt", "vault"),
+      () => {
+        set_budget(lou, "vault", 7)
+        allowances(ann)
+      },
+    )
+
+    expect status == if seen[0] == ("none", 0) { 204 } else { 409 }
+    expect allowances(ann) == seen
+  })
+}
+
+test "renames of different levels at once all go through, as do requests beside them" {
+  with_server(() => {
+    names = List.filled_by(16, at => "level{at}")
+    _ = upload(hire("machine", :builder), "1", names.map(name => (name, "room")))
+    leads = List.filled_by(16, at => hire("lead{at}", :lead))
+    for at in 0..8 { _ = grant(leads[at], names[at], at + 1) }
+    _ = tasks.map_index(16, at => {
+      if at < 8 {
+        expect rename(leads[at], names[at], names[at + 8]) == 204
+      } else {
+        _ = grant(leads[at], names[at], 100)
+      }
+    })
+
+    for at in 0..8 {
+      expect (extra_for(leads[0], names[at]), extra_for(leads[0], names[at + 8])) == (0, at + 101)
+    }
+  })
+}
+
+test "a decision during a rename counts for the new name" {
+  (writes, step) = (each(1, 2), each("approve", "revoke"))
+  three_levels((ann, lea) => {
+    set_budget(lea, "crypt", 1000)
+    (approved, pending) = (grant(lea, "crypt", 1), ask(ann, "crypt", 10))
+    lou = hire("lou", :lead)
+    statuses = hold_up(
+      writes,
+      () => rename(lea, "crypt", "vault"),
+      () => decide(lou, if step == "approve" { pending } else { approved }, step).status(),
+    )
+
+    expect statuses == (204, 200)
+    expect allowances(ann)
+      == [("none", 0), ("none", 0), ("1000", if step == "approve" { 11 } else { 0 })]
+  })
+}
+
+test "a rename is whole or absent after a fault, and a retry doesn't rename twice" {
+  set_time_limit(5m)
+  three_levels((ann, lea) => {
+    set_budget(lea, "crypt", 1000)
+    _ = grant(lea, "crypt", 50)
+    (before, after) = (allowances(ann), allowances(ann).reversed())
+    retrying = lea.with_header("idempotency-key", "k")
+    reply = simulate(() => retrying.post("/levels/crypt/rename", `{"to":"vault"}`))
+    kill()
+    start([])
+    wait(30s)
+    is_confirmed = reply.end == :status(204)
+    expect allowances(ann) == after or (not is_confirmed and allowances(ann) == before)
+
+    expect rename(retrying, "crypt", "vault") == 204
+    expect allowances(ann) == after
   })
 }
