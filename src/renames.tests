@@ -1,6 +1,7 @@
 // Renaming a level, through the server.
 import json
 import keys
+import random
 import sql
 import tasks
 import server/db { Db }
@@ -494,5 +495,84 @@ test "a rename is whole or absent after a fault, and a retry doesn't rename twic
 
     expect rename(retrying, "crypt", "vault") == 204
     expect allowances(ann) == after
+  })
+}
+
+// ## A plain model
+
+const places: [Str] = ["crypt", "tomb", "vault"]
+
+data ModelException { id: Int, bytes: Int, end: Moment?, status: Text }
+
+// What goes by one name. Its exceptions are in no order.
+data ModelLevel { budget: Int? = none, exceptions: List<ModelException> = [] }
+
+fn ModelException.has_ended(self) -> Bool { @end is some(end) and end <= Clock.now() }
+
+fn ModelLevel.extra_bytes(self) -> Int {
+  @exceptions
+    .filter(one => one.status == "approved" and not one.has_ended())
+    .map(one => one.bytes)
+    .sum()
+}
+
+// Returns the status that the ticket gives.
+fn model_rename(edit levels: List<ModelLevel>, from: Int, to: Int) -> Int {
+  if from == to { return 400 }
+  if levels[from] == ModelLevel {} { return 404 }
+  if levels[to].budget is not none { return 409 }
+
+  old = copy levels[from]
+  levels[from] = ModelLevel {}
+  levels[to].budget = old.budget
+  for one in old.exceptions { levels[to].exceptions.push(one) }
+  204
+}
+
+test "however levels are renamed, each has just what the ticket says" (seed: Int) {
+  set_time_limit(5m)
+  three_levels((ann, lea) => {
+    var rng = random.new(seed), levels = List.filled_by(3, _ => ModelLevel {})
+    for _ in 0..25 {
+      (at, roll) = (rng.below(3), rng.below(20))
+      if roll < 8 {
+        to = rng.below(3)
+        expect rename(lea, places[at], places[to]) == model_rename(edit levels, at, to)
+      } else if roll == 8 {
+        bytes = rng.below(7000)
+        set_budget(lea, places[at], bytes)
+        levels[at].budget = bytes
+      } else if roll == 9 {
+        wait(20s)
+      } else if roll < 13 or levels[at].exceptions.is_empty() {
+        bytes = rng.between(1, 3000)
+        end: Moment? = if rng.chance(0.5) { Clock.now() + 30s } else { none }
+        id = ask(ann, places[at], bytes, end)
+        levels[at].exceptions.push(ModelException { id, bytes, end, status: "pending" })
+      } else {
+        pick = rng.below(levels[at].exceptions.size)
+        edit one = levels[at].exceptions[pick]
+        step = if one.status != "pending" {
+          "revoke"
+        } else if one.has_ended() or rng.chance(0.2) {
+          "reject"
+        } else {
+          "approve"
+        }
+
+        is_final = one.status == "rejected" or one.status == "revoked"
+        reply = decide(lea, one.id, step)
+        expect reply.status() == if is_final { 409 } else { 200 }
+        if not is_final { one.status = reply.text_at("status") }
+      }
+
+      expect allowances(ann) == levels.map(
+        level => (level.budget.map(bytes => "{bytes}") else "none", level.extra_bytes())
+      )
+    }
+
+    for at, level in levels {
+      expect listed(ann, places[at]) == level.exceptions.map(one => one.id).sorted().reversed()
+    }
   })
 }
