@@ -27,7 +27,7 @@ def call(token, method, path, body=None):
     began = time.monotonic()
     with urllib.request.urlopen(request, timeout=300) as response:
         print(f"{time.monotonic() - began:5.1f} s  {method} {path[:60]}")
-        return json.load(response)
+        return None if response.status == 204 else json.load(response)
 
 
 def wait_until_ready():
@@ -181,6 +181,27 @@ def check_plan(game, token):
     assert plan["remaining_bytes"] == remaining and game.loaded(cut).issuperset(keep)
 
 
+def check_rename():
+    """Moves the largest budget, and some of the largest exceptions, to the build's last level."""
+    lead = call(ADMIN_TOKEN, "POST", "/accounts", {"name": "lea", "role": "lead"})["token"]
+    call(lead, "PUT", "/levels/level0/budget", {"bytes": 1 << 40})
+    wish = {"level": "level0", "extra_bytes": 1 << 40, "reason": "Demo"}
+    ids = [call(lead, "POST", "/exceptions", wish)["id"] for _ in range(5)]
+    for exception in ids:
+        call(lead, "POST", f"/exceptions/{exception}/approve")
+
+    last = f"level{LEVELS - 1}"
+    call(lead, "POST", "/levels/level0/rename", {"to": last})
+    allowed = {
+        level["name"]: (level["budget_bytes"], level["exception_bytes"])
+        for level in call(lead, "GET", "/levels")["items"]
+    }
+    assert allowed.pop(last) == (1 << 40, 5 << 40) and set(allowed.values()) == {(None, 0)}
+
+    listed = call(lead, "GET", f"/exceptions?level={last}")["items"]
+    assert [item["id"] for item in listed] == ids[::-1]
+
+
 def check(game):
     token = call(ADMIN_TOKEN, "POST", "/accounts", {"name": "machine", "role": "builder"})["token"]
     assert call(token, "POST", "/builds", game.manifest())["reference_count"] == REFERENCES
@@ -221,6 +242,8 @@ def check(game):
     chains = [reply["chain"] for reply in replies]
     assert [chain[-1] for chain in chains] == wanted
     assert all(len(chain) - 1 == holders.distance[game.position[chain[-1]]] for chain in chains)
+
+    check_rename()
 
     levels = [{"name": f"level{n}", "roots": []} for n in range(LEVELS + 1)]
     too_many = {"label": "too many", "assets": [], "references": [], "levels": levels}
