@@ -40,6 +40,7 @@
 - A mark, a budget or an exception is refused unless the build has that reference or level.
 - An exception is a number of extra bytes for one level, with a reason, and isn't tied to an asset.
 - A rename takes along exceptions of every status, even rejected, revoked and expired ones. Renaming back also takes those that the new name had of its own.
+- An exception or a budget that's sent for the old name during a rename is either moved with the rest, or is saved afterwards and starts that name afresh.
 - A rename doesn't ask whether the old name is gone from the build, or whether the two levels are alike.
 - A lead may approve their own request. Both names are recorded.
 - A level's approved exceptions add up, and stay when its budget changes. One that has expired is still listed as approved, but allows nothing.

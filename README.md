@@ -8,7 +8,7 @@ Postgres 14 or later has to be installed. This builds the server and runs it at 
     export ADMIN_TOKEN=$(openssl rand -hex 16)
     stet run
 
-`stet release` builds one for the database that `DATABASE_URL` names. `HOST` and `PORT` say where it listens, and `HOSTS` lists the names that it answers to. Once the migration `add_build_level_count` has run, a server from before it can't upload or start, so replace them all together.
+`stet release` builds one for the database that `DATABASE_URL` names. `HOST` and `PORT` say where it listens, and `HOSTS` lists the names that it answers to. Once the migration `add_build_level_count` or `create_exception_move` has run, a server from before it can't start. One that's still running can't upload after the first, and after the second it counts a renamed level's exceptions for the old name. So replace them all together.
 
 ## A first look
 In [sample-build.json](sample-build.json), a painting in the cellar drags in a forest. In a shell with the same `ADMIN_TOKEN`:
@@ -60,6 +60,23 @@ The `outcome` is `reached` if the total is at or under the target, or else `step
 
 On four cores, a plan of 20 steps on a build of the largest size took 11 s in slow/largest_build.sh, and up to 28 s on other shapes, of which one long chain with many references back was the slowest. Four at once took up to 27 s each, and the server's memory peaked at 1.3 GB. A server reads four graphs at a time, so other questions about a level's contents then wait.
 
+## A renamed level
+Budgets and exceptions go by a level's name, so a level that's renamed in the game shows `no_budget`. Once a build has the new name, a lead puts that right:
+
+    api $LEA /levels/cellar/rename --json '{"to": "basement"}'
+
+It answers 204. The new name then has the old one's budget, if there was one, and its exceptions beside its own. They keep their ids, their status and their expiry. The old name has nothing, in older builds too, and no build needs to have it. Builds and essential marks don't change.
+
+An exception's `level` is still the name that it was asked for. While it counts for another, it also has that as `renamed_to`, which is then the name that `GET /exceptions?level=` finds it by.
+
+The first of these that applies refuses a rename:
+1. 400 if `to` isn't a valid name, or is the old name.
+2. 404 if the build has no level of the new name.
+3. 404 if the old name has neither a budget nor an exception of any status.
+4. 409, with the code `has_budget`, if the new name has a budget.
+
+Other changes to budgets and exceptions wait for a rename. Among 200,000 exceptions, moving 500 took 0.1 s, and moving 100,000 took 4 s.
+
 ## Routes
 All but `GET /healthz` need a bearer token. A route that looks at a build uses the latest, or the one in `?build=ID`. The lists of accounts, builds, essentials and exceptions are paged: pass a reply's `next` as `?after=`. To retry a write safely, send it with an `Idempotency-Key` header.
 
@@ -72,6 +89,7 @@ All but `GET /healthz` need a bearer token. A route that looks at a build uses t
 | `POST /levels/NAME/preview` | anyone | What up to 1,000 `cuts`, in 4 MiB of JSON, would free together. It saves nothing |
 | `POST /levels/NAME/plan` | anyone | Up to 20 steps that get the level down to its budget, or another target. It saves nothing |
 | `PUT /levels/NAME/budget` | lead | Sets the budget's `bytes` |
+| `POST /levels/NAME/rename` | lead | Moves the budget and the exceptions `to` another name |
 | `GET /exceptions` | anyone | Newest first, by `?level=` and `?status=` |
 | `POST /exceptions` | artist, lead | Asks for `extra_bytes` for a `level`, with a `reason` and perhaps an `expires_at` |
 | `POST /exceptions/ID/approve`, `/reject`, `/revoke` | lead | Decides a pending exception, or ends an approved one |
@@ -121,6 +139,7 @@ A request that fails one of these gets 500. The proofs about suggestions, previe
 These are in src/database.stet. They don't stop whoever owns the database from using `truncate`, or dropping a rule.
 - A build is saved with its graph, and with as many assets, references and levels as its row says. None of its rows is updated, no level is added later, and a level or the graph only goes with the whole build (7).
 - An exception starts as pending, is decided once, and is revoked at most once, each time in a lead's name (6). Its terms, its reason, and who asked and who decided and when, never change, and it's never deleted (8).
+- A moved exception has just one new level, which is set in a lead's name (14).
 
 ### Only tested
 - The estimates, which assets are held only through which (5), that a chain is a shortest one, and the order of ties. These are compared with a plain model on drawn levels of up to 80 assets. The first three are also compared with another algorithm on one build of 50,000 assets, or of 250,000 in slow/largest_build.sh.
@@ -128,6 +147,7 @@ These are in src/database.stet. They don't stop whoever owns the database from u
 - That a plan's target is the budget plus the exceptions that stand, and that it uses those, the marks and the build as they were at one moment.
 - Reading an upload's JSON, the SQL that saves a build and reads it back, finding the build, the level and the marks, and sending the answers. src/answers.tests uploads two drawn builds, and compares each route's answers about their levels with the model's.
 - Finding a level's budget and exceptions, which is compared with a plain list after each of a series of drawn requests and decisions.
+- All else about renames (13 and 14). src/renames.tests compares drawn series of them with a plain model, holds one up while others read, write and rename, and crashes the server during one.
 - That a build is shown with the marks that were made before it arrived, even to a request that had to wait.
 - That uploads which overlap are listed in the order that they were saved, so that the last is the latest.
 - That nothing is saved with a token once it's revoked or replaced (9). src/accounts.tests ends a token during each kind of write.
