@@ -105,35 +105,39 @@ All but `GET /healthz` need a bearer token. A route that looks at a build uses t
 The numbers are those of the rules in [NOTES.md](NOTES.md). A proof covers the calls that return, so it doesn't rule out a request that fails with 500.
 
 ### Proved
-Of every upload, once its JSON has been read:
-- It becomes a graph unless it repeats an asset or a level, names an asset that it doesn't list, or has too many bytes of paths (src/manifest.stet).
-- That graph has just the upload's assets, each with its own size, and just its levels, each with its own roots. It has one reference for each pair with a mention that isn't deferred, and no others. A reference is essential just if one of its mentions is (src/manifest.stet).
-- Each level's row is made with that level's name, roots and total (src/builds.stet). The arrays that are made from the references give the same references back (src/columns.stet).
+The proofs start from what the server has read: an upload, or a saved build with its marks, budget and exceptions. Reading the right ones, saving them and sending the answer are only tested.
 
-Of every graph:
-- A level's total is the sum of just the assets that some chain of references leads to from its roots, each once (1, src/asset_graph.stet).
-- The bytes in a suggestion are exactly the drop in that total, and never more than the total (2, src/cuts.stet).
-- A preview's bytes are exactly the drop from cutting the references that it names. It's refused just if the graph lacks one of those (2, src/cuts.stet).
-- No suggestion names a pair that the graph calls essential, or one among the marks that were read for it (3, src/cuts.stet).
-- No cut is suggested twice, and there are no more than were asked for (src/cuts.stet).
-- **If no estimate is too low,** a cut that may be suggested and frees anything is only left out of a full list, in which every cut frees at least as much (4, src/cuts.stet). The estimates come from the graph library's dominator tree, and are only tested.
+Uploads (src/manifest.stet, src/builds.stet and src/columns.stet):
+- An upload that's well formed and within the limits is refused just if it repeats an asset or a level, or names an asset that it doesn't list.
+- The build has just the upload's assets, each with its own size, and just its levels, each with its own roots.
+- All of one asset's mentions of another make one reference, or none if they're all deferred. It's essential just if one of them is, and there are no other references.
+- What's handed to the database has those references, and each level's name, roots and total.
 
-Of every plan (src/planning.stet):
-- Its start, and what remains after each step and at the end, are exactly the level's total once the references that have been named so far are cut. It says `reached` just if that's at or under the target that was read for it, and has no step after that (10).
-- No step names a pair that the graph calls essential, or one among the marks that were read for it (11).
-- It has at most 20 steps, each of 1 to `max_cuts` of the graph's references, and says `step_limit` just if 20 weren't enough.
-- It's refused only if it names a reference or an asset that the graph lacks, or its own cuts unload a kept asset.
+Totals and budgets (src/asset_graph.stet and src/standing.stet):
+- A level's total counts just the assets that its roots lead to, each once (1).
+- A level is over budget just when its total is more than its budget plus its exceptions that are approved and haven't expired (6).
 
-The first of those relies on a check below. None says that a plan has any steps, or good ones, which is only tested.
+Suggestions and previews (src/cuts.stet):
+- A suggestion's bytes are exactly the drop in the level's total from that cut, and never more than the total (2).
+- A preview's bytes are exactly the drop from making all of its cuts. A well-formed preview of a level is refused just if the build lacks one of those references (2).
+- A reference that's essential, by the upload or by a person's mark, is never suggested (3).
+- No cut is suggested twice, and there are no more than you asked for.
+- That no better cut is left out (4) is **only partly proved**. Cuts are picked by a quick estimate of what each frees. It's proved that the best are picked if no estimate is too low, but the estimates are only tested.
 
-Of every budget:
-- A level is over budget just when the total that was read for it passes its budget plus those of the exceptions found for it that are approved and haven't expired (6, src/standing.stet).
+Plans (src/planning.stet):
+- `start_bytes` is exactly the level's total after your own cuts.
+- No step cuts a reference that's essential or marked (11).
+- A plan has at most 20 steps, and each cuts from 1 to `max_cuts` of the build's references.
+- It says `reached` just if its `remaining_bytes` is at or under the target, and has no step after that. It says `step_limit` just if it has 20 steps and is still over.
+- A well-formed request for a level that has a target is refused only if it names a reference or an asset that the build lacks, or if your own cuts unload an asset that you keep.
+
+That each step's bytes are exact, and that it spares what you keep, is checked on every call. That a plan finds any steps, or the best ones, is only tested.
 
 ### Checked on every call
-A request that fails one of these gets 500. The proofs about suggestions, previews and plans rely on the first.
-- A level that's read for its cuts, a preview, a plan, its assets or a chain has no pair twice, and its stored total is its graph's (src/level.stet). `GET /levels` and `GET /levels/NAME` show the stored total without that check.
+A request that fails one of these checks gets 500, and not a wrong answer.
+- A saved level has no reference twice, and its saved total agrees with its assets and references (src/level.stet). The proofs about suggestions, previews and plans rely on this. `GET /levels` and `GET /levels/NAME` show the saved total without this check.
 - Each suggestion frees exactly its estimate. Given that, it's proved that each frees something, and that the best come first (src/cuts.stet).
-- After each step of a plan, a walk of the level finds that it freed exactly its bytes, and that each kept asset is still loaded. Given that, it's proved that the steps' bytes add up, and that no step unloads a kept asset (10 and 11, src/planning.stet).
+- After each step of a plan, the level is measured again, to see that the step freed exactly its bytes and unloaded nothing that you keep. Given that, it's proved that every `remaining_bytes` is exact, so the steps' bytes add up and `reached` is true (10 and 11, src/planning.stet).
 
 ### Checked by the database on every write
 These are in src/database.stet. They don't stop whoever owns the database from using `truncate`, or dropping a rule.
