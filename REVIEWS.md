@@ -17,7 +17,7 @@ With ten clients writing flat out while 100,000 exceptions were moved again and 
 Each of these is as the ticket or NOTES.md says, but could hurt a user. In the examples, every level totals 6,250 bytes.
 
 1. **A mistaken rename can't be undone, and can let a heavy level pass.** hall has a budget of 1,000, and is `over_budget`. yard has no budget, and an approved exception of 6,000. A lead renames hall to yard by mistake, though the build has both, and then renames it back. Now hall is `within_exceptions`, on an exception that was approved for yard, and yard has none. The lead has to revoke it, and someone has to ask again. Should a rename be refused, or need confirming, while the build still has the old name?
-2. **Setting the new name's budget first strands the old name's exceptions.** crypt has a budget of 1,000 and an approved exception of 6,000, and the next build calls it vault. A lead sees `no_budget`, and sets vault's to 1,000. Renaming crypt to vault now gets 409, and vault is `over_budget`. No route removes a budget, so the artists have to ask again. In the same way, two levels with budgets that swap names get 409 both ways, and each is judged by the other's budget. The only way round either is to rename one to a spare name that some build has. Should a lead be able to remove a budget?
+2. **Setting the new name's budget first strands the old name's exceptions.** crypt has a budget of 1,000 and an approved exception of 6,000, and the next build calls it vault. A lead sees `no_budget`, and sets vault's to 1,000. Renaming crypt to vault now gets 409, and vault is `over_budget`. No route removes a budget, so the artists have to ask again. In the same way, two levels with budgets that swap names get 409 both ways, and each is judged by the other's budget. Budgets can be set again by hand, but the exceptions stay where they were. Should a lead be able to remove a budget?
 3. **A new level that takes an old name before the rename loses its exceptions.** A build renames den to lair, and adds a new den. An exception is approved for the new den, and then a lead renames den to lair. That exception now counts for lair. Should a rename's answer list what it moved?
 
 One gap that the owner has already settled was seen again: a marked reference is suggested once one of its assets is renamed, with no warning.
