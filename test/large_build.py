@@ -4,39 +4,16 @@
 With --largest, the build is the largest that the server takes.
 """
 import copy
-import json
-import os
 import random
-import subprocess
 import sys
-import time
 import urllib.error
-import urllib.request
 from collections import Counter, defaultdict
 from concurrent.futures import ThreadPoolExecutor
 
+from service import call, hire, running_server
+
 ASSETS = 250_000 if "--largest" in sys.argv else 50_000
 REFERENCES, LEVELS = 4 * ASSETS, 500
-ADMIN_TOKEN = "an admin's token for this script"
-
-
-def call(token, method, path, body=None):
-    data = None if body is None else json.dumps(body).encode()
-    headers = {"authorization": f"Bearer {token}", "content-type": "application/json"}
-    request = urllib.request.Request(os.environ["URL"] + path, data, headers, method=method)
-    began = time.monotonic()
-    with urllib.request.urlopen(request, timeout=300) as response:
-        print(f"{time.monotonic() - began:5.1f} s  {method} {path[:60]}")
-        return None if response.status == 204 else json.load(response)
-
-
-def wait_until_ready():
-    for _ in range(300):
-        try:
-            return urllib.request.urlopen(os.environ["URL"] + "/healthz").close()
-        except OSError:
-            time.sleep(0.1)
-    raise TimeoutError("the server didn't start")
 
 
 class Game:
@@ -183,7 +160,7 @@ def check_plan(game, token):
 
 def check_rename():
     """Moves the largest budget, and some of the largest exceptions, to the build's last level."""
-    lead = call(ADMIN_TOKEN, "POST", "/accounts", {"name": "lea", "role": "lead"})["token"]
+    lead = hire("lea", "lead")
     call(lead, "PUT", "/levels/level0/budget", {"bytes": 1 << 40})
     wish = {"level": "level0", "extra_bytes": 1 << 40, "reason": "Demo"}
     ids = [call(lead, "POST", "/exceptions", wish)["id"] for _ in range(5)]
@@ -203,7 +180,7 @@ def check_rename():
 
 
 def check(game):
-    token = call(ADMIN_TOKEN, "POST", "/accounts", {"name": "machine", "role": "builder"})["token"]
+    token = hire("machine", "builder")
     assert call(token, "POST", "/builds", game.manifest())["reference_count"] == REFERENCES
 
     def get(path):
@@ -254,10 +231,5 @@ def check(game):
         assert refusal.code == 400
 
 
-server = subprocess.Popen([os.environ["PROGRAM"]], env={**os.environ, "ADMIN_TOKEN": ADMIN_TOKEN})
-try:
-    wait_until_ready()
+with running_server():
     check(Game())
-finally:
-    server.terminate()
-    server.wait()
