@@ -1,4 +1,5 @@
 """Valid uploads of any size and shape."""
+import itertools
 import random
 
 
@@ -18,3 +19,10 @@ def manifest(label, paths, references=0, roots=1, levels=5):
 
 def long_paths(count, size):
     return [f"{asset}.asset".rjust(size, "x") for asset in range(count)]
+
+
+def short_paths(count):
+    """The shortest that there are, so that an upload has room for the most mentions."""
+    letters = [chr(code) for code in range(32, 127) if chr(code) not in '"\\']
+    paths = (path for size in (1, 2, 3) for path in itertools.product(letters, repeat=size))
+    return ["".join(path) for path in itertools.islice(paths, count)]

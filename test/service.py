@@ -9,13 +9,14 @@ from contextlib import contextmanager
 ADMIN_TOKEN = "an admin's token for this script"
 
 
-def call(token, method, path, body=None):
+def call(token, method, path, body=None, is_timed=True):
     data = None if body is None else json.dumps(body, separators=(",", ":")).encode()
     headers = {"authorization": f"Bearer {token}", "content-type": "application/json"}
     request = urllib.request.Request(os.environ["URL"] + path, data, headers, method=method)
     began = time.monotonic()
     with urllib.request.urlopen(request, timeout=900) as response:
-        print(f"{time.monotonic() - began:5.1f} s  {method} {path[:60]}")
+        if is_timed:
+            print(f"{time.monotonic() - began:5.1f} s  {method} {path[:60]}")
         return None if response.status == 204 else json.load(response)
 
 
