@@ -18,6 +18,7 @@
 12. No allowed step frees more than the one that a plan takes at that point.
 13. A rename happens whole or not at all. No answer shows it half done, and two at once never hand the same budget to two levels.
 14. Just after a rename, the new name is allowed exactly what the old one was, plus its own exceptions. No exception ever counts for two levels.
+15. A valid upload isn't refused for a slow link to the database, down to 20 Mbit/s.
 
 ## Other rules
 - One service holds one game, for one kind of headset. Uploads are saved one at a time, and the latest build is the one that was saved last, even if that's a slow or retried upload of an older version.

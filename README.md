@@ -39,6 +39,8 @@ An upload is a whole picture of the game, with a `label` that no other build has
 
 A build may have 250,000 assets, a million references and 500 levels, in 192 MiB of JSON. A path or a level's name may have 1,000 bytes, and the assets' paths 64 MiB in all. A size, a budget or an exception is at most 1 TiB. On a build of the largest size, whose every level loaded everything, an upload took 19 to 34 s, 100 suggestions took 4 to 9 s, and the server's memory peaked at 1 GB. Uploads that overlap each take their own memory, which came to 5 GB for four of the heaviest.
 
+Uploads need a link of 20 Mbit/s or more between the server and its database. At that speed, a build of the largest size took 18 s, and one with 34 million roots 2 minutes. Uploads are saved one at a time, and each has 30 minutes, including its wait for the others.
+
 ## A plan
 Suggestions overlap, and miss what two references hold between them. A plan is one list of work that adds up. This one has to keep the oak and its bark:
 
@@ -153,6 +155,7 @@ These are in src/database.stet. They don't stop whoever owns the database from u
 - Finding a level's budget and exceptions, which is compared with a plain list after each of a series of drawn requests and decisions.
 - All else about renames (13 and 14). src/renames.tests compares drawn series of them with a plain model, holds one up while others read, write and rename, and crashes the server during one.
 - That a build is shown with the marks that were made before it arrived, even to a request that had to wait.
+- That a slow link refuses no upload (15). test/slow_link.py and test/heavy_parts.py send builds of several shapes at 20 Mbit/s, and slow/slowest_uploads.sh sends the largest of each.
 - That uploads which overlap are listed in the order that they were saved, so that the last is the latest.
 - That nothing is saved with a token once it's revoked or replaced (9). src/accounts.tests ends a token during each kind of write.
 - Who may do what, and that an upload is whole or absent after a crash.

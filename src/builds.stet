@@ -10,12 +10,16 @@ import server/verbs { Verbs }
 import ./access { Builder, Builds, User }
 import ./columns { ReferenceColumns }
 import ./manifest { Build, Manifest }
+import ./slow_link
+
+// The heaviest upload takes two minutes over a slow link, and may have to wait for others.
+pub const upload_time_limit = 30m
 
 const upload_options = http.Options {
   max_body: 192 << 20,
-  memory: 2 << 30,
+  memory: 4 << 30,
   cpu: 60s,
-  time_limit: 5m,
+  time_limit: upload_time_limit,
 }
 
 pub fn add_routes(edit router: http.Router<User>) {
@@ -61,7 +65,18 @@ fn level_rows(build_id: Id<Builds>, build: Build) -> List<LevelRow> {
   })
 }
 
+// About how much is sent to save a build. An array's item takes up to 12 bytes, besides any text.
+fn bytes_to_save(build: Build) -> Int {
+  path_bytes = build.paths.map(path => path.size).sum()
+  level_bytes = build.levels.sum(level => level.name.size + 12 * level.roots.size)
+  path_bytes + level_bytes + 12 * (2 * build.paths.size + 3 * build.assets.references.size)
+}
+
 fn save_build(builder: Builder, edit tx: Tx, build: Frozen<Build>) -> Created<BuildSummary> {
+  // Other uploads wait for this one, so if this server hangs, it gets no longer than its build
+  // needs.
+  slow_link.allow_pauses(edit tx, slow_link.pause_to_send(bytes_to_save(build)))
+
   references = build.assets.references
   summary = tx.execute_one<BuildSummary>("""
     insert into {access.builds_to_write(builder)} (label, asset_count, reference_count, level_count)

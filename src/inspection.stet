@@ -11,9 +11,12 @@ import ./asset_graph { AssetBytes, AssetGraph }
 import ./builds { WhichBuild }
 import ./columns { ReferenceColumns }
 import ./level { Level }
+import ./slow_link
+
+const time_limit = 2m
 
 // For the routes that call `inspect`.
-pub const options = http.Options { memory: 1 << 30, cpu: 60s, time_limit: 2m }
+pub const options = http.Options { memory: 1 << 30, cpu: 60s, time_limit }
 
 // A large graph takes much memory, so only a few are read at once, and other requests wait.
 pub locked port Turns = Semaphore
@@ -57,7 +60,11 @@ pub fn inspect_with<T: Copy + Owned, R: Copy + Owned>(
 ) -> R {
   semaphore.with_permit(Turns, () => {
     // The graph may take seconds, so it's read last. The clock doesn't stop for a snapshot.
-    (more, stored) = db.snapshot(tx => (read_more(edit tx), read_level(edit tx, name, which)))
+    (more, stored) = db.snapshot(tx => {
+      slow_link.allow_pauses(edit tx, time_limit)  // No request waits for a snapshot's locks.
+      (read_more(edit tx), read_level(edit tx, name, which))
+    })
+
     request.compute(() => answer(stored.assemble(), more))
   }) catch tasks.CancelReason(_) {
     fail error.unavailable("The server is busy.")
