@@ -279,6 +279,47 @@ test "the database refuses a move that no lead made" {
   })
 }
 
+// ## Slips
+
+// Uploads a build in which each of these levels totals 6,250 bytes.
+fn upload_rooms(machine: TestClient, label: Str, names: [Str]) -> Int {
+  upload(machine, label, names.map(name => (name, "room")))
+}
+
+fn expect_conflict(reply: Reply, code: Str) {
+  expect reply.status() == 409 and reply.text_at("code") == code
+}
+
+test "a level that's still in the build isn't renamed unless the lead says that it's a new one" {
+  with_server(() => {
+    (machine, lea) = (hire("machine", :builder), hire("lea", :lead))
+    path = "/levels/hall/rename"
+
+    // 1. The slip is refused, and changes nothing.
+    _ = upload_rooms(machine, "1", ["hall", "yard"])
+    set_budget(lea, "hall", 1000)
+    _ = grant(lea, "yard", 6000)
+    expect_conflict(lea.post(path, `{"to": "yard"}`), "still_in_build")
+    expect_conflict(lea.post(path, `{"to": "yard", "name_reused": false}`), "still_in_build")
+    expect lea.post(path, `{"to": "yard", "name_reused": "yes"}`).status() == 400
+    (hall, yard) = (lea.get("/levels/hall"), lea.get("/levels/yard"))
+    expect hall.int_at("over_bytes") == 5250 and hall.text_at("verdict") == "over_budget"
+    expect yard.int_at("exception_bytes") == 6000 and yard.text_at("verdict") == "no_budget"
+
+    // 2. An older refusal comes first, and isn't lifted.
+    set_budget(lea, "yard", 500)
+    expect_conflict(lea.post(path, `{"to": "yard"}`), "has_budget")
+    expect_conflict(lea.post(path, `{"to": "yard", "name_reused": true}`), "has_budget")
+
+    // 3. A new level really has taken the old name.
+    _ = upload_rooms(machine, "2", ["foyer", "hall"])
+    expect_conflict(lea.post(path, `{"to": "foyer"}`), "still_in_build")
+    expect lea.post(path, `{"to": "foyer", "name_reused": true}`).status() == 204
+    expect lea.get("/levels/foyer").int_at("budget_bytes") == 1000
+    expect lea.get("/levels/hall").text_at("verdict") == "no_budget"
+  })
+}
+
 // ## At the same time
 
 // Each level's budget and its exceptions' bytes, in the order crypt, tomb, vault.
