@@ -320,6 +320,38 @@ test "a level that's still in the build isn't renamed unless the lead says that 
   })
 }
 
+test "no plain rename takes anything from a level that its build has" (seed: Int) {
+  set_time_limit(5m)
+  with_server(() => {
+    (machine, lea) = (hire("machine", :builder), hire("lea", :lead))
+    var rng = random.new(seed), builds = List<(Int, List<Str>)>()
+    for round in 0..6 {
+      first = rng.below(3)
+      names = List.filled_by(rng.between(1, 3), at => places[(first + at) % 3])
+      builds.push((upload_rooms(machine, "{round}", names), names))
+      if rng.chance(0.3) { set_budget(lea, names[0], round) } else { _ = grant(lea, names[0], 1) }
+
+      for _ in 0..3 {
+        at = rng.below(builds.size)
+        (build, levels) = builds[at]
+        query: Text = if at == round { "" } else { "?build={build}" }
+        (from, to) = (places[rng.below(3)], levels[rng.below(levels.size)])
+        before = levels.map(level => holdings(lea, build, level))
+        _ = rename(lea, from, to, query)
+        for index, (budget, ids) in before {
+          (budget_now, ids_now) = holdings(lea, build, levels[index])
+          expect (budget == "null" or budget_now == budget) and ids.all(id => ids_now.has(id))
+        }
+      }
+    }
+  })
+}
+
+// A level's budget, as JSON, and the ids of its exceptions.
+fn holdings(client: TestClient, build: Int, level: Str) -> (Text, List<Int>) {
+  (client.get("/levels/{level}?build={build}").json_at("budget_bytes"), listed(client, level))
+}
+
 // ## At the same time
 
 // Each level's budget and its exceptions' bytes, in the order crypt, tomb, vault.
