@@ -1,7 +1,7 @@
 # Notes
 
 ## Open questions
-- After a rename, which name should an exception's `level` show? The ticket doesn't say, and rule 8 keeps the record of what was asked. So `level` stays as it was asked, and a new field `renamed_to` has the name that it now counts for, if that's another.
+None.
 
 ## Rules that must always hold
 1. A level's total counts everything that the level loads, and each asset once, however many things refer to it.
@@ -19,6 +19,7 @@
 13. A rename happens whole or not at all. No answer shows it half done, and two at once never hand the same budget to two levels.
 14. Just after a rename, the new name is allowed exactly what the old one was, plus its own exceptions. No exception ever counts for two levels.
 15. A valid upload isn't refused for a slow link to the database, down to 20 Mbit/s.
+16. A rename takes nothing from a level that its build still has, unless the lead says that the name was reused.
 
 ## Other rules
 - One service holds one game, for one kind of headset. Uploads are saved one at a time, and the latest build is the one that was saved last, even if that's a slow or retried upload of an older version.
@@ -42,6 +43,6 @@
 - An exception is a number of extra bytes for one level, with a reason, and isn't tied to an asset.
 - A rename takes along exceptions of every status, even rejected, revoked and expired ones. Renaming back also takes those that the new name had of its own.
 - An exception or a budget that's sent for the old name during a rename is either moved with the rest, or is saved afterwards and starts that name afresh.
-- A rename doesn't ask whether the old name is gone from the build, or whether the two levels are alike.
+- A rename looks for the old name only in its own build, so one with an older `?build=` can take from a level of the latest. It doesn't ask whether the two levels are alike.
 - A lead may approve their own request. Both names are recorded.
 - A level's approved exceptions add up, and stay when its budget changes. One that has expired is still listed as approved, but allows nothing.

@@ -76,6 +76,11 @@ The first of these that applies refuses a rename:
 2. 404 if the build has no level of the new name.
 3. 404 if the old name has neither a budget nor an exception of any status.
 4. 409, with the code `has_budget`, if the new name has a budget.
+5. 409, with the code `still_in_build`, if the build still has a level of the old name.
+
+If a new level really has taken the old name, add `"name_reused": true` to the body, which lifts only the last refusal. Such a rename moves all that the old name has, even an exception that was meant for the new level.
+
+Two levels can't swap their exceptions by renaming.
 
 Other changes to budgets and exceptions wait for a rename. Among 200,000 exceptions, moving 500 took 0.1 s, and moving 100,000 took 4 s.
 
@@ -153,7 +158,7 @@ These are in src/database.stet. They don't stop whoever owns the database from u
 - That a plan's target is the budget plus the exceptions that stand, and that it uses those, the marks and the build as they were at one moment.
 - Reading an upload's JSON, the SQL that saves a build and reads it back, finding the build, the level and the marks, and sending the answers. src/answers.tests uploads two drawn builds, and compares each route's answers about their levels with the model's.
 - Finding a level's budget and exceptions, which is compared with a plain list after each of a series of drawn requests and decisions.
-- All else about renames (13 and 14). src/renames.tests compares drawn series of them with a plain model, holds one up while others read, write and rename, and crashes the server during one.
+- All else about renames (13, 14 and 16). src/renames.tests compares drawn series of them with a plain model, holds one up while others read, write and rename, and crashes the server during one.
 - That a build is shown with the marks that were made before it arrived, even to a request that had to wait.
 - That a slow link refuses no upload (15). test/slow_link.py and test/heavy_parts.py send builds of several shapes at 20 Mbit/s, and slow/slowest_uploads.sh sends the largest of each.
 - That uploads which overlap are listed in the order that they were saved, so that the last is the latest.

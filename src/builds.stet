@@ -117,9 +117,13 @@ pub fn WhichBuild.find(self, edit tx: Tx) -> Int {
 
 pub fn no_such_level() -> error.Error { error.not_found("The build has no such level.") }
 
+pub fn WhichBuild.has_level(self, edit tx: Tx, name: Str) -> Bool {
+  levels = access.levels_of(@find(edit tx))
+  tx.one<Text>("select name from {levels} where name = {name}") is not none
+}
+
 // What's kept by a level's name is checked with this, so that a misspelling isn't silently
 // accepted.
 pub fn WhichBuild.require_level(self, edit tx: Tx, name: Str) {
-  levels = access.levels_of(@find(edit tx))
-  if tx.one<Text>("select name from {levels} where name = {name}") is none { fail no_such_level() }
+  if not @has_level(edit tx, name) { fail no_such_level() }
 }

@@ -85,7 +85,10 @@ fn has_budget(edit tx: Tx, level: Str) -> Bool {
   tx.one<Text>("select level from {access.budgets()} where level = {level}") is not none
 }
 
-data NewName is Json { to: LevelName }
+data NewName is Json {
+  to: LevelName,
+  name_reused: Bool = false,  // If the build has a level of the old name, that's a new level.
+}
 
 fn rename(lead: Lead, edit tx: Tx, name: http.WithSlashes, which: WhichBuild, new: NewName) {
   (from, to) = (name.text, new.to)
@@ -101,6 +104,10 @@ fn rename(lead: Lead, edit tx: Tx, name: http.WithSlashes, which: WhichBuild, ne
 
   if has_budget(edit tx, to) {
     fail error.conflict("The new name already has a budget.", code: "has_budget")
+  }
+
+  if not new.name_reused and which.has_level(edit tx, from) {
+    fail error.conflict("The build still has a level of the old name.", code: "still_in_build")
   }
 
   tx.execute("update {access.budgets_to_set(lead)} set level = {to} where level = {from}")

@@ -34,8 +34,8 @@ fn set_up_team(name: Str) -> Customer {
   wish = json.object().put("level", "cellar").put("extra_bytes", 9).put("reason", name).finish()
   _ = lead.post("/exceptions/{artist.post("/exceptions", wish).int_at("id")}/approve", "")
   _ = artist.post("/exceptions", wish)
-  _ = lead.post("/levels/cellar/rename", `{"to": "meadow"}`)
-  _ = lead.post("/levels/meadow/rename", `{"to": "cellar"}`)
+  _ = lead.post("/levels/cellar/rename", `{"to": "meadow", "name_reused": true}`)
+  _ = lead.post("/levels/meadow/rename", `{"to": "cellar", "name_reused": true}`)
   Customer {
     people: [lead, artist, machine],
     never_changes: [

@@ -35,6 +35,12 @@ fn rename(client: TestClient, from: Str, to: Str, query: Str = "") -> Int {
   client.post("/levels/{from.percent_encode()}/rename{query}", body).status()
 }
 
+// Renames a level, though the build may still have its old name.
+fn hand_over(client: TestClient, from: Str, to: Str, query: Str = "") -> Int {
+  body = json.object().put("to", to).put("name_reused", true).finish()
+  client.post("/levels/{from.percent_encode()}/rename{query}", body).status()
+}
+
 fn set_budget(lead: TestClient, level: Str, bytes: Int) {
   body = json.object().put("bytes", bytes).finish()
   expect lead.put("/levels/{level.percent_encode()}/budget", body).status() == 204
@@ -120,6 +126,10 @@ test "the first refusal that applies is the one that's given" {
     expect rename(lea, "crypt", "attic", "?build=99") == 404
     expect rename(lea, "cave", "attic", "?build={first}") == 404
     expect rename(lea, "crypt", "attic", "?build={first}") == 409
+
+    // The build has both names, but the old one has nothing to take.
+    _ = upload(machine, "3", [("cave", "room"), ("vault", "room")])
+    expect rename(lea, "cave", "vault") == 404
   })
 }
 
@@ -129,7 +139,7 @@ test "a level with any name can be renamed, even once no build has it" {
     (machine, lea) = (hire("machine", :builder), hire("lea", :lead))
     first = upload(machine, "1", [("crypt", "room"), (name, "room")])
     set_budget(lea, "crypt", 1000)
-    expect rename(lea, "crypt", name) == 204
+    expect hand_over(lea, "crypt", name) == 204
 
     expect machine.delete("/builds/{first}").status() == 204
     _ = upload(machine, "2", [("vault", "room")])
@@ -176,7 +186,7 @@ test "exceptions count for the new name beside its own, and go on as they would 
     (lasting, brief) = (grant(lea, "crypt", 5000), grant(lea, "crypt", 200, Clock.now() + 1m))
     (own, other) = (grant(lea, "vault", 50), grant(lea, "tomb", 7))
     (wanted, unwanted) = (ask(ann, "crypt", 3), ask(ann, "crypt", 4))
-    expect rename(lea, "crypt", "vault") == 204
+    expect hand_over(lea, "crypt", "vault") == 204
 
     expect extra_for(ann, "vault") == 5250
     expect ann.get("/levels/vault").text_at("verdict") == "within_exceptions"
@@ -204,9 +214,9 @@ test "an exception of any status is enough for a rename, but not onto a budget" 
     wait(1m)
 
     set_budget(lea, "tomb", 0)
-    expect rename(lea, "crypt", "tomb") == 409
-    expect rename(lea, "crypt", "vault") == 204
-    expect rename(lea, "crypt", "vault") == 404
+    expect hand_over(lea, "crypt", "tomb") == 409
+    expect hand_over(lea, "crypt", "vault") == 204
+    expect hand_over(lea, "crypt", "vault") == 404
     expect listed(ann, "vault") == [id]
     expect ann.get("/levels/vault").text_at("verdict") == "no_budget"
   })
@@ -215,13 +225,13 @@ test "an exception of any status is enough for a rename, but not onto a budget" 
 test "exceptions follow further renames, and leave alone a level that takes an earlier name" {
   three_levels((ann, lea) => {
     first = grant(lea, "crypt", 1)
-    expect rename(lea, "crypt", "vault") == 204
+    expect hand_over(lea, "crypt", "vault") == 204
     (second, newcomer) = (grant(lea, "vault", 10), grant(lea, "crypt", 100))
-    expect rename(lea, "vault", "tomb") == 204
+    expect hand_over(lea, "vault", "tomb") == 204
     expect ["crypt", "vault", "tomb"].map(level => extra_for(ann, level)) == [100, 0, 11]
 
-    expect rename(lea, "crypt", "vault") == 204
-    expect rename(lea, "tomb", "crypt") == 204
+    expect hand_over(lea, "crypt", "vault") == 204
+    expect hand_over(lea, "tomb", "crypt") == 204
     expect ["crypt", "vault", "tomb"].map(level => extra_for(ann, level)) == [11, 100, 0]
     expect listed(ann, "crypt") == [second, first] and listed(ann, "vault") == [newcomer]
   })
@@ -233,12 +243,12 @@ test "an exception keeps the record of what was asked, and says where it counts 
     before = ann.get("/exceptions").body
     expect not before.contains("renamed_to")
 
-    expect rename(lea, "crypt", "vault") == 204
+    expect hand_over(lea, "crypt", "vault") == 204
     expect ann.get("/exceptions").body == before.replace("null}", `null,"renamed_to":"vault"}`)
-    expect rename(lea, "vault", "crypt") == 204
+    expect hand_over(lea, "vault", "crypt") == 204
     expect ann.get("/exceptions").body == before
 
-    expect rename(lea, "crypt", "tomb") == 204
+    expect hand_over(lea, "crypt", "tomb") == 204
     approval = decide(lea, id, "approve")
     expect approval.text_at("level") == "crypt" and approval.text_at("renamed_to") == "tomb"
   })
@@ -258,7 +268,7 @@ test "a budget and an exception from before there were renames can be moved" {
     lea = hire("lea", :lead)
     _ = upload(hire("machine", :builder), "1", [("crypt", "room"), ("vault", "room")])
     expect extra_for(lea, "crypt") == 50
-    expect rename(lea, "crypt", "vault") == 204
+    expect hand_over(lea, "crypt", "vault") == 204
     expect lea.post("/levels/vault/plan", "\{}").int_at("target_bytes") == 1050
   })
 }
@@ -266,7 +276,7 @@ test "a budget and an exception from before there were renames can be moved" {
 test "the database refuses a move that no lead made" {
   three_levels((ann, lea) => {
     (_, _) = (ask(ann, "crypt", 1), ask(ann, "tomb", 1))
-    expect rename(lea, "crypt", "vault") == 204
+    expect hand_over(lea, "crypt", "vault") == 204
     with db.Pool = db.new_pool(), Db = test_db.of_scene() {
       expect broken_rule(() => db.execute("insert into exception_move values (2, 'vault', 2)"))
         == "only_leads_move"
@@ -375,7 +385,7 @@ test "no answer shows a rename half done" {
     id = grant(lea, "crypt", 50)
     (status, seen) = hold_up(
       writes,
-      () => rename(lea, "crypt", "vault"),
+      () => hand_over(lea, "crypt", "vault"),
       () => (allowances(ann), listed(ann, "crypt"), listed(ann, "vault")),
     )
 
@@ -391,7 +401,7 @@ test "a plan that a rename overtakes has the budget and the exceptions of one mo
     _ = grant(lea, "crypt", 50)
     (plan, status) = hold_up_graph(
       () => ann.post("/levels/crypt/plan", "\{}"),
-      () => rename(lea, "crypt", "vault"),
+      () => hand_over(lea, "crypt", "vault"),
     )
     expect status == 204 and plan.int_at("target_bytes") == 1050
   })
@@ -404,7 +414,7 @@ test "of two renames of one level at once, one takes everything and the other no
     _ = grant(lea, "crypt", 50)
     lou = hire("lou", :lead)
     statuses =
-      hold_up(writes, () => rename(lea, "crypt", "vault"), () => rename(lou, "crypt", "tomb"))
+      hold_up(writes, () => hand_over(lea, "crypt", "vault"), () => hand_over(lou, "crypt", "tomb"))
 
     all: (Text, Int) = (if has_budget { "1000" } else { "none" }, 50)
     nothing: (Text, Int) = ("none", 0)
@@ -424,7 +434,7 @@ test "of two renames to one name at once, the second is refused and keeps what i
 
     lou = hire("lou", :lead)
     statuses =
-      hold_up(writes, () => rename(lea, "crypt", "vault"), () => rename(lou, "tomb", "vault"))
+      hold_up(writes, () => hand_over(lea, "crypt", "vault"), () => hand_over(lou, "tomb", "vault"))
 
     expect statuses == (204, 409)
     expect allowances(ann) == [("none", 0), ("2000", 2), ("1000", 1)]
@@ -442,7 +452,7 @@ test "what a level is seen to be given while its rename is held up goes along to
     give(lou, had, 1)
     (status, seen) = hold_up(
       writes,
-      () => rename(lea, "crypt", "vault"),
+      () => hand_over(lea, "crypt", "vault"),
       () => {
         give(lou, gets, 10)
         allowances(ann)
@@ -465,7 +475,7 @@ test "what a level is given while its rename waits for the lead's other write go
       1,
       () => lea.post("/essentials", `{"from": "room", "to": "wall", "reason": "x"}`),
       () => tasks.all(
-        () => rename(lea, "crypt", "vault"),
+        () => hand_over(lea, "crypt", "vault"),
         () => {
           wait(200ms)
           give(lou, gets, 10)
@@ -486,7 +496,7 @@ test "a request that's listed under the old name while a rename is held up goes 
     first = ask(ann, "crypt", 1)
     (status, (second, seen)) = hold_up(
       writes,
-      () => rename(lea, "crypt", "vault"),
+      () => hand_over(lea, "crypt", "vault"),
       () => (ask(ann, "crypt", 2), listed(ann, "crypt")),
     )
 
@@ -502,7 +512,7 @@ test "a rename doesn't go onto a budget that the new name is seen to get meanwhi
     lou = hire("lou", :lead)
     (status, seen) = hold_up(
       writes,
-      () => rename(lea, "crypt", "vault"),
+      () => hand_over(lea, "crypt", "vault"),
       () => {
         set_budget(lou, "vault", 7)
         allowances(ann)
@@ -522,7 +532,7 @@ test "renames of different levels at once all go through, as do requests beside 
     for at in 0..8 { _ = grant(leads[at], names[at], at + 1) }
     _ = tasks.map_index(16, at => {
       if at < 8 {
-        expect rename(leads[at], names[at], names[at + 8]) == 204
+        expect hand_over(leads[at], names[at], names[at + 8]) == 204
       } else {
         _ = grant(leads[at], names[at], 100)
       }
@@ -542,7 +552,7 @@ test "a decision during a rename counts for the new name" {
     lou = hire("lou", :lead)
     statuses = hold_up(
       writes,
-      () => rename(lea, "crypt", "vault"),
+      () => hand_over(lea, "crypt", "vault"),
       () => decide(lou, if step == "approve" { pending } else { approved }, step).status(),
     )
 
@@ -559,14 +569,15 @@ test "a rename is whole or absent after a fault, and a retry doesn't rename twic
     _ = grant(lea, "crypt", 50)
     (before, after) = (allowances(ann), allowances(ann).reversed())
     retrying = lea.with_header("idempotency-key", "k")
-    reply = simulate(() => retrying.post("/levels/crypt/rename", `{"to":"vault"}`))
+    body = `{"to":"vault","name_reused":true}`
+    reply = simulate(() => retrying.post("/levels/crypt/rename", body))
     kill()
     start([])
     wait(30s)
     is_confirmed = reply.end == :status(204)
     expect allowances(ann) == after or (not is_confirmed and allowances(ann) == before)
 
-    expect rename(retrying, "crypt", "vault") == 204
+    expect hand_over(retrying, "crypt", "vault") == 204
     expect allowances(ann) == after
   })
 }
@@ -590,10 +601,11 @@ fn ModelLevel.extra_bytes(self) -> Int {
 }
 
 // Returns the status that the ticket gives.
-fn model_rename(edit levels: List<ModelLevel>, from: Int, to: Int) -> Int {
+fn model_rename(edit levels: List<ModelLevel>, from: Int, to: Int, is_still_there: Bool) -> Int {
   if from == to { return 400 }
   if levels[from] == ModelLevel {} { return 404 }
   if levels[to].budget is not none { return 409 }
+  if is_still_there { return 409 }
 
   old = copy levels[from]
   levels[from] = ModelLevel {}
@@ -606,11 +618,23 @@ test "however levels are renamed, each has just what the ticket says" (seed: Int
   set_time_limit(5m)
   three_levels((ann, lea) => {
     var rng = random.new(seed), levels = List.filled_by(3, _ => ModelLevel {})
+
+    // Each name also has an older build to itself.
+    machine = hire("second machine", :builder)
+    alone = places.map(place => upload_rooms(machine, place, [place]))
+    _ = upload_rooms(machine, "latest", places)
     for _ in 0..25 {
       (at, roll) = (rng.below(3), rng.below(20))
       if roll < 8 {
-        to = rng.below(3)
-        expect rename(lea, places[at], places[to]) == model_rename(edit levels, at, to)
+        (to, is_latest, is_reused) = (rng.below(3), rng.chance(0.5), rng.chance(0.5))
+        query: Text = if is_latest { "" } else { "?build={alone[to]}" }
+        status = if is_reused {
+          hand_over(lea, places[at], places[to], query)
+        } else {
+          rename(lea, places[at], places[to], query)
+        }
+
+        expect status == model_rename(edit levels, at, to, is_latest and not is_reused)
       } else if roll == 8 {
         bytes = rng.below(7000)
         set_budget(lea, places[at], bytes)

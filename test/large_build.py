@@ -168,7 +168,7 @@ def check_rename():
         call(lead, "POST", f"/exceptions/{exception}/approve")
 
     last = f"level{LEVELS - 1}"
-    call(lead, "POST", "/levels/level0/rename", {"to": last})
+    call(lead, "POST", "/levels/level0/rename", {"to": last, "name_reused": True})
     allowed = {
         level["name"]: (level["budget_bytes"], level["exception_bytes"])
         for level in call(lead, "GET", "/levels")["items"]
