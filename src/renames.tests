@@ -46,6 +46,10 @@ fn set_budget(lead: TestClient, level: Str, bytes: Int) {
   expect lead.put("/levels/{level.percent_encode()}/budget", body).status() == 204
 }
 
+fn remove_budget(client: TestClient, level: Str) -> Int {
+  client.delete("/levels/{level.percent_encode()}/budget").status()
+}
+
 fn ask(client: TestClient, level: Str, extra_bytes: Int, expires_at: Moment? = none) -> Int {
   wish = json.object().put("level", level).put("extra_bytes", extra_bytes).put("reason", "Demo")
   client.post("/exceptions", wish.put("expires_at", expires_at).finish()).int_at("id")
@@ -327,6 +331,40 @@ test "a level that's still in the build isn't renamed unless the lead says that 
     expect lea.post(path, `{"to": "foyer", "name_reused": true}`).status() == 204
     expect lea.get("/levels/foyer").int_at("budget_bytes") == 1000
     expect lea.get("/levels/hall").text_at("verdict") == "no_budget"
+  })
+}
+
+test "a budget that was set too soon can be removed, so that the rename goes through" {
+  with_server(() => {
+    (machine, ann, lea) = (hire("machine", :builder), hire("ann", :artist), hire("lea", :lead))
+
+    // 4. The new name is given a budget before the rename.
+    _ = upload_rooms(machine, "3", ["cellar"])
+    set_budget(lea, "cellar", 1000)
+    id = grant(lea, "cellar", 6000)
+    renamed = upload_rooms(machine, "4", ["basement"])
+    set_budget(lea, "basement", 2000)
+    expect_conflict(lea.post("/levels/cellar/rename", `{"to": "basement"}`), "has_budget")
+    for other in [ann, machine, admin()] { expect remove_budget(other, "basement") == 403 }
+    expect remove_budget(anonymous(), "basement") == 401
+    expect remove_budget(lea, "basement") == 204
+    expect remove_budget(lea, "basement") == 404
+    expect rename(lea, "cellar", "basement") == 204
+    basement = ann.get("/levels/basement")
+    expect basement.int_at("budget_bytes") == 1000 and basement.int_at("exception_bytes") == 6000
+    expect basement.text_at("verdict") == "within_exceptions"
+
+    // 5. The latest build needn't have the name, and its exception counts again with a new budget.
+    _ = upload_rooms(machine, "5", ["porch"])
+    expect remove_budget(lea, "basement") == 204
+    query = "?build={renamed}"
+    without = ann.get("/levels/basement{query}")
+    expect without.text_at("verdict") == "no_budget" and without.int_at("exception_bytes") == 6000
+    expect ann.post("/levels/basement/plan{query}", "\{}").status() == 400
+    expect listed(ann, "basement", "&status=approved") == [id]
+    expect lea.put("/levels/basement/budget{query}", `{"bytes": 250}`).status() == 204
+    again = ann.get("/levels/basement{query}")
+    expect again.int_at("over_bytes") == 0 and again.text_at("verdict") == "within_exceptions"
   })
 }
 
