@@ -562,6 +562,50 @@ test "a rename doesn't go onto a budget that the new name is seen to get meanwhi
   })
 }
 
+test "a budget that's removed during its rename is gone under both names, or else was moved" {
+  (writes, is_rename_first) = each((1, true), (2, true), (1, false))
+  three_levels((ann, lea) => {
+    set_budget(lea, "crypt", 1000)
+    _ = grant(lea, "crypt", 50)
+    lou = hire("lou", :lead)
+    (renamed, removed) = if is_rename_first {
+      hold_up(writes, () => hand_over(lea, "crypt", "vault"), () => remove_budget(lou, "crypt"))
+    } else {
+      (first, second) =
+        hold_up(writes, () => remove_budget(lou, "crypt"), () => hand_over(lea, "crypt", "vault"))
+      (second, first)
+    }
+
+    expect renamed == 204 and removed == if is_rename_first { 404 } else { 204 }
+    expect allowances(ann)
+      == [("none", 0), ("none", 0), (if is_rename_first { "1000" } else { "none" }, 50)]
+  })
+}
+
+test "a budget that's removed while its rename waits for the lead's other write isn't moved" {
+  has_exception = each(true, false)
+  three_levels((ann, lea) => {
+    set_budget(lea, "crypt", 1000)
+    if has_exception { _ = grant(lea, "crypt", 50) }
+    lou = hire("lou", :lead)
+    (_, statuses) = hold_up(
+      1,
+      () => lea.post("/essentials", `{"from": "room", "to": "wall", "reason": "x"}`),
+      () => tasks.all(
+        () => hand_over(lea, "crypt", "vault"),
+        () => {
+          wait(200ms)
+          remove_budget(lou, "crypt")
+        },
+      ),
+    )
+
+    expect statuses == (if has_exception { 204 } else { 404 }, 204)
+    expect allowances(ann)
+      == [("none", 0), ("none", 0), ("none", if has_exception { 50 } else { 0 })]
+  })
+}
+
 test "renames of different levels at once all go through, as do requests beside them" {
   with_server(() => {
     names = List.filled_by(16, at => "level{at}")
@@ -662,7 +706,7 @@ test "however levels are renamed, each has just what the ticket says" (seed: Int
     alone = places.map(place => upload_rooms(machine, place, [place]))
     _ = upload_rooms(machine, "latest", places)
     for _ in 0..25 {
-      (at, roll) = (rng.below(3), rng.below(20))
+      (at, roll) = (rng.below(3), rng.below(21))
       if roll < 8 {
         (to, is_latest, is_reused) = (rng.below(3), rng.chance(0.5), rng.chance(0.5))
         query: Text = if is_latest { "" } else { "?build={alone[to]}" }
@@ -673,6 +717,9 @@ test "however levels are renamed, each has just what the ticket says" (seed: Int
         }
 
         expect status == model_rename(edit levels, at, to, is_latest and not is_reused)
+      } else if roll == 20 {
+        expect remove_budget(lea, places[at]) == if levels[at].budget is none { 404 } else { 204 }
+        levels[at].budget = none
       } else if roll == 8 {
         bytes = rng.below(7000)
         set_budget(lea, places[at], bytes)
@@ -709,5 +756,14 @@ test "however levels are renamed, each has just what the ticket says" (seed: Int
     for at, level in levels {
       expect listed(ann, places[at]) == level.exceptions.map(one => one.id).sorted().reversed()
     }
+
+    // Whatever has been done, nothing is stranded. A lead can still bring it all to one name.
+    for from in ["crypt", "tomb"] {
+      _ = remove_budget(lea, "vault")
+      _ = rename(lea, from, "vault", "?build={alone[2]}")
+    }
+
+    all = levels.flat_map(level => level.exceptions.map(one => one.id))
+    expect listed(ann, "vault") == all.sorted().reversed()
   })
 }
