@@ -20,6 +20,7 @@ None.
 14. Just after a rename, the new name is allowed exactly what the old one was, plus its own exceptions. No exception ever counts for two levels.
 15. A valid upload isn't refused for a slow link to the database, down to 20 Mbit/s.
 16. A rename takes nothing from a level that its build still has, unless the lead says that the name was reused.
+17. Removing a budget changes no exception. If the old name's is removed during a rename, it's either gone under both names, or moved, and the removal gets 404.
 
 ## Other rules
 - One service holds one game, for one kind of headset. Uploads are saved one at a time, and the latest build is the one that was saved last, even if that's a slow or retried upload of an older version.
@@ -39,10 +40,11 @@ None.
 - "Essential" protects only its one reference, so a cut further up may still unload its asset. A plan's `keep` is how to protect an asset.
 - A preview may include an essential reference, and so may the `cuts` that a plan starts from.
 - If a plan's own `cuts` unload several kept assets, the 400 names the first of them in `keep`.
-- A mark, a budget or an exception is refused unless the build has that reference or level.
+- A new mark, budget or exception is refused unless the build has that reference or level.
 - An exception is a number of extra bytes for one level, with a reason, and isn't tied to an asset.
 - A rename takes along exceptions of every status, even rejected, revoked and expired ones. Renaming back also takes those that the new name had of its own.
 - An exception or a budget that's sent for the old name during a rename is either moved with the rest, or is saved afterwards and starts that name afresh.
 - A rename looks for the old name only in its own build, so one with an older `?build=` can take from a level of the latest. It doesn't ask whether the two levels are alike.
+- Nothing records who removed a budget, or what it was.
 - A lead may approve their own request. Both names are recorded.
 - A level's approved exceptions add up, and stay when its budget changes. One that has expired is still listed as approved, but allows nothing.

@@ -80,7 +80,13 @@ The first of these that applies refuses a rename:
 
 If a new level really has taken the old name, add `"name_reused": true` to the body, which lifts only the last refusal. Such a rename moves all that the old name has, even an exception that was meant for the new level.
 
-Two levels can't swap their exceptions by renaming.
+If the new name was given a budget too soon, a lead removes that, and then renames:
+
+    api $LEA /levels/basement/budget -X DELETE
+
+It answers 204, or 404 if that name has no budget, and no build needs to have the name. The level then shows `no_budget` in every build. Its exceptions stay as they are, and count again once it has a budget.
+
+Going by names has two limits. A dropped level's budget and exceptions count for a later level of its name, until a lead removes or revokes them. And two levels can't swap their exceptions by renaming.
 
 Other changes to budgets and exceptions wait for a rename. Among 200,000 exceptions, moving 500 took 0.1 s, and moving 100,000 took 4 s.
 
@@ -96,6 +102,7 @@ All but `GET /healthz` need a bearer token. A route that looks at a build uses t
 | `POST /levels/NAME/preview` | anyone | What up to 1,000 `cuts`, in 4 MiB of JSON, would free together. It saves nothing |
 | `POST /levels/NAME/plan` | anyone | Up to 20 steps that get the level down to its budget, or another target. It saves nothing |
 | `PUT /levels/NAME/budget` | lead | Sets the budget's `bytes` |
+| `DELETE /levels/NAME/budget` | lead | Removes the budget, and leaves the exceptions |
 | `POST /levels/NAME/rename` | lead | Moves the budget and the exceptions `to` another name |
 | `GET /exceptions` | anyone | Newest first, by `?level=` and `?status=` |
 | `POST /exceptions` | artist, lead | Asks for `extra_bytes` for a `level`, with a `reason` and perhaps an `expires_at` |
@@ -158,7 +165,7 @@ These are in src/database.stet. They don't stop whoever owns the database from u
 - That a plan's target is the budget plus the exceptions that stand, and that it uses those, the marks and the build as they were at one moment.
 - Reading an upload's JSON, the SQL that saves a build and reads it back, finding the build, the level and the marks, and sending the answers. src/answers.tests uploads two drawn builds, and compares each route's answers about their levels with the model's.
 - Finding a level's budget and exceptions, which is compared with a plain list after each of a series of drawn requests and decisions.
-- All else about renames (13, 14 and 16). src/renames.tests compares drawn series of them with a plain model, holds one up while others read, write and rename, and crashes the server during one.
+- All else about renames and removing a budget (13, 14, 16 and 17). src/renames.tests compares drawn series of them with a plain model, holds one up while others read, write and rename, and crashes the server during one.
 - That a build is shown with the marks that were made before it arrived, even to a request that had to wait.
 - That a slow link refuses no upload (15). test/slow_link.py and test/heavy_parts.py send builds of several shapes at 20 Mbit/s, and slow/slowest_uploads.sh sends the largest of each.
 - That uploads which overlap are listed in the order that they were saved, so that the last is the latest.

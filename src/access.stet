@@ -162,6 +162,7 @@ Budgets is tables.Shared { name = "budget" }
 
 pub fn budgets() -> sql.Rows<Budgets> { Budgets.rows().read_only() }
 pub fn budgets_to_set(_: Lead) -> sql.Writable<Budgets, sql.Everyone> { Budgets.rows() }
+pub fn budgets_to_remove(_: Lead) -> sql.Writable<Budgets, sql.Everyone> { Budgets.rows() }
 
 pub type Exceptions {}
 Exceptions is tables.Shared { name = "budget_exception" }

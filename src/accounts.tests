@@ -58,6 +58,7 @@ table Write | role: Role | method: Str | path: Str               | body: Str {
   mark      | :artist    | "POST"      | "/essentials"           | `{"from": "forest", "to": "oak", "reason": "x"}`
   unmark    | :lead      | "DELETE"    | "/essentials/1"         | ""
   budget    | :lead      | "PUT"       | "/levels/cellar/budget" | `{"bytes": 1}`
+  unbudget  | :lead      | "DELETE"    | "/levels/cellar/budget" | ""
   rename    | :lead      | "POST"      | "/levels/cellar/rename" | `{"to": "meadow", "name_reused": true}`
   ask       | :artist    | "POST"      | "/exceptions"           | `{"level": "cellar", "extra_bytes": 1, "reason": "x"}`
   approve   | :lead      | "POST"      | "/exceptions/2/approve" | ""

@@ -18,6 +18,7 @@ pub fn add_routes(edit router: http.Router<User>) {
   router.query("GET /levels", list_levels)
   router.query("GET /levels/:name*", show_level)
   router.change("PUT /levels/:name*/budget", set_budget)
+  router.change("DELETE /levels/:name*/budget", remove_budget)
   router.change("POST /levels/:name*/rename", rename)
 }
 
@@ -79,6 +80,11 @@ fn set_budget(lead: Lead, edit tx: Tx, name: http.WithSlashes, which: WhichBuild
     values ({name.text}, {new.bytes}, {lead.id})
     on conflict (level) do update set bytes = excluded.bytes, set_by = excluded.set_by
     """)
+}
+
+fn remove_budget(lead: Lead, edit tx: Tx, name: http.WithSlashes) {
+  rename_lock.hold_shared(edit tx)
+  tx.must_change("delete from {access.budgets_to_remove(lead)} where level = {name.text}")
 }
 
 fn has_budget(edit tx: Tx, level: Str) -> Bool {

@@ -13,6 +13,9 @@ fn set_up_team(name: Str) -> Customer {
   artist = hire("{name} artist", :artist)
   machine = hire("{name} machine", :builder)
 
+  _ = machine.post("/builds", game("{name} before").replace("cellar", "crypt"))
+  _ = lead.put("/levels/crypt/budget", `{"bytes": 1}`)
+
   // The teams share a studio, so each has a painting of its own to mark.
   build = game(name)
     .replace("painting", name)
@@ -21,6 +24,9 @@ fn set_up_team(name: Str) -> Customer {
   _ = machine.post("/builds", build)
   mark = json.object().put("from", "room").put("to", name).put("reason", name).finish()
   _ = artist.post("/essentials", mark)
+  _ = lead.put("/levels/cellar/budget", `{"bytes": 2}`)
+  _ = lead.delete("/levels/cellar/budget")
+  _ = lead.post("/levels/crypt/rename", `{"to": "cellar", "name_reused": false}`)
   _ = lead.put("/levels/cellar/budget", `{"bytes": 57000}`)
   for page in ["", "/assets", "/cuts", "/why?asset=bark"] { _ = artist.get("/levels/cellar{page}") }
   _ = artist.post("/levels/cellar/preview", `{"cuts": [{"from": "forest", "to": "oak"}]}`)

@@ -137,7 +137,7 @@ test "the first refusal that applies is the one that's given" {
   })
 }
 
-test "a level with any name can be renamed, even once no build has it" {
+test "a level with any name can be renamed, even once no build has it, and lose its budget" {
   name: Text = each("/Game/Maps/rename", `a;b\c?d#e%2F+é '`, "Vault", "x".repeat(1000))
   with_server(() => {
     (machine, lea) = (hire("machine", :builder), hire("lea", :lead))
@@ -149,6 +149,9 @@ test "a level with any name can be renamed, even once no build has it" {
     _ = upload(machine, "2", [("vault", "room")])
     expect rename(lea, name, "vault") == 204
     expect lea.get("/levels/vault").int_at("budget_bytes") == 1000
+
+    expect rename(lea, "vault", name, "?build={upload_rooms(machine, "3", [name])}") == 204
+    expect remove_budget(lea, name) == 204
   })
 }
 
