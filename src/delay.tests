@@ -68,6 +68,30 @@ pub fn hold_up_graph<A: Owned, B: Owned>(
   overlap(() => lock_graphs(2s), slow, meanwhile)
 }
 
+// Runs `slow` while every table is locked for `time`. `meanwhile` starts just after it.
+pub fn while_tables_are_locked<A: Owned, B: Owned>(
+  time: Duration,
+  slow: concurrent fn() -> A,
+  meanwhile: concurrent fn() -> B,
+) -> (A, B) {
+  overlap(() => lock_tables(time), slow, meanwhile)
+}
+
+fn lock_tables(time: Duration) {
+  with db.Pool = db.new_pool(), Db = test_db.of_scene() {
+    db.bulk_transaction(tx => {
+      _ = tx.execute_and_count("""
+        do $$ declare name text; begin
+          for name in select tablename from pg_tables where schemaname = 'public' loop
+            execute format('lock table %I', name);
+          end loop;
+        end $$
+        """)
+      _ = tasks.sleep(time)
+    })
+  }
+}
+
 fn lock_graphs(time: Duration) {
   with db.Pool = db.new_pool(), Db = test_db.of_scene() {
     db.bulk_transaction(tx => {
