@@ -10,6 +10,8 @@ Postgres 14 or later has to be installed. This builds the server and runs it at 
 
 `stet release` builds one for the database that `DATABASE_URL` names. `HOST` and `PORT` say where it listens, and `HOSTS` lists the names that it answers to. Once the migration `add_build_level_count` or `create_exception_move` has run, a server from before it can't start. One that's still running can't upload after the first, and after the second it counts a renamed level's exceptions for the old name. So replace them all together.
 
+`GET /healthz` is for a load balancer. It answers 503 within 15 s of losing the database, and 200 within 15 s of getting it back. A database that's only busy counts as reachable. To tell, each server keeps one connection besides the 16 for its requests.
+
 ## A first look
 In [sample-build.json](sample-build.json), a painting in the cellar drags in a forest. In a shell with the same `ADMIN_TOKEN`:
 
@@ -170,4 +172,5 @@ These are in src/database.stet. They don't stop whoever owns the database from u
 - That a slow link refuses no upload (15). test/slow_link.py and test/heavy_parts.py send builds of several shapes at 20 Mbit/s, and slow/slowest_uploads.sh sends the largest of each.
 - That uploads which overlap are listed in the order that they were saved, so that the last is the latest.
 - That nothing is saved with a token once it's revoked or replaced (9). src/accounts.tests ends a token during each kind of write.
+- The health check. src/health.tests has the database refuse connections, go silent, answer slowly and lock every table.
 - Who may do what, and that an upload is whole or absent after a crash.

@@ -51,7 +51,7 @@ test "however and whenever the database is lost, the health check is right from 
 
 test "a database that's slow to answer counts as reachable" {
   with_server(() => {
-    set_peer("sql", :slow(each(500ms, 3s)))
+    set_peer("sql", :slow(each(500ms, 3s, 7s)))
     expect_steady(200)
   })
 }

@@ -17,10 +17,13 @@ import ./contents
 import ./database
 import ./essentials
 import ./exceptions
+import ./health
 import ./inspection
 import ./levels
 
-fn add_routes(edit router: http.Router<User>) {
+fn add_routes(edit router: http.Router<User>, opened: db.Database) {
+  from opened
+
   accounts.add_routes(edit router)
   builds.add_routes(edit router)
   levels.add_routes(edit router)
@@ -28,7 +31,7 @@ fn add_routes(edit router: http.Router<User>) {
   advice.add_routes(edit router)
   essentials.add_routes(edit router)
   exceptions.add_routes(edit router)
-  router.health("/healthz", () => true)
+  health.add_routes(edit router, opened)
 }
 
 // HOSTS lists the names that the server answers to, and DATABASE_URL names the database.
@@ -53,7 +56,8 @@ fn main() {
 
   // Up to four cores serve requests. They share what's created above, and the database's
   // connections. Each has its own copy of anything that's created inside this call.
-  with inspection.Turns = Semaphore.new(inspection.max_at_once) {
+  with inspection.Turns = Semaphore.new(inspection.max_at_once),
+      health.Contact = health.LastContact {} {
     cores.each(config.core_count(port), _ => {
       with Db = opened {
         http.serve(
@@ -62,7 +66,7 @@ fn main() {
           http_config,
           request => access.sign_in(request, admin_token),
           http.json_errors,
-          add_routes,
+          router => add_routes(edit router, opened),
         )
       }
     })
