@@ -9,9 +9,11 @@ from contextlib import contextmanager
 ADMIN_TOKEN = "an admin's token for this script"
 
 
-def call(token, method, path, body=None, is_timed=True):
+def call(token, method, path, body=None, key=None, is_timed=True):
     data = None if body is None else json.dumps(body, separators=(",", ":")).encode()
     headers = {"authorization": f"Bearer {token}", "content-type": "application/json"}
+    if key is not None:
+        headers["idempotency-key"] = key
     request = urllib.request.Request(os.environ["URL"] + path, data, headers, method=method)
     began = time.monotonic()
     with urllib.request.urlopen(request, timeout=900) as response:
