@@ -152,3 +152,19 @@ test "more writes can't keep a token from being revoked" {
     expect later.status() == 401
   })
 }
+
+// Over a slow link, a try takes so long that the next would meet another write too.
+test "no other write makes an upload start again" {
+  (write, writes) = (each(Write.all), each(1, 3))
+  with_server(() => {
+    caller = prepare_writes(write).with_header("idempotency-key", "k")
+    machine = hire("slow machine", :builder).with_header("idempotency-key", "k")
+    (upload, other) =
+      hold_up(writes, () => machine.post("/builds", game("slow")), () => write.send(caller))
+    expect upload.status() == 201 and 200 <= other.status() < 300
+
+    // Each try uses up a build's id.
+    expect test_db.rows("select last_value from build_id_seq")
+      == [[if write == :upload { "3" } else { "2" }]]
+  })
+}
