@@ -169,7 +169,7 @@ These are in src/database.stet. They don't stop whoever owns the database from u
 - Finding a level's budget and exceptions, which is compared with a plain list after each of a series of drawn requests and decisions.
 - All else about renames and removing a budget (13, 14, 16 and 17). src/renames.tests compares drawn series of them with a plain model, holds one up while others read, write and rename, and crashes the server during one.
 - That a build is shown with the marks that were made before it arrived, even to a request that had to wait.
-- That a slow link refuses no upload (15). test/slow_link.py and test/heavy_parts.py send builds of several shapes at 20 Mbit/s, and slow/slowest_uploads.sh sends the largest of each.
+- That a slow link refuses no upload (15). test/slow_link.py and test/heavy_parts.py send builds of several shapes at 20 Mbit/s, test/busy_link.py sends 12 at once beside other writes, and slow/slowest_uploads.sh sends the largest of each shape.
 - That uploads which overlap are listed in the order that they were saved, so that the last is the latest.
 - That nothing is saved with a token once it's revoked or replaced (9). src/accounts.tests ends a token during each kind of write.
 - The health check. src/health.tests has the database refuse connections, go silent, answer slowly and lock every table.

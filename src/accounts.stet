@@ -8,14 +8,14 @@ import server/owned
 import server/row
 import server/verbs { Verbs }
 import ./access { Admin, Role, User }
-import ./builds
+import ./uploading
 
 pub fn add_routes(edit router: http.Router<User>) {
   router.read("GET /accounts", list_accounts)
   router.change("POST /accounts", add_account)
 
   // These wait for the account's writes that are under way, which may be several uploads.
-  router.with(http.Options { time_limit: builds.upload_time_limit }, group => {
+  router.with(http.Options { time_limit: uploading.time_limit }, group => {
     // A token is never stored, so a retry can't be sent the same one. It gets a new one.
     group.change("POST /accounts/:id/token", replace_token, key: :ignored)
     group.change("DELETE /accounts/:id/token", revoke_token)

@@ -9,26 +9,15 @@ import server/row_ids { Id }
 import server/verbs { Verbs }
 import ./access { Builder, Builds, User }
 import ./columns { ReferenceColumns }
-import ./manifest { Build, Manifest }
+import ./manifest { Build }
 import ./slow_link
-
-// The heaviest upload takes two minutes over a slow link, and may have to wait for others.
-pub const upload_time_limit = 30m
-
-const upload_options = http.Options {
-  max_body: 192 << 20,
-  memory: 4 << 30,
-  cpu: 60s,
-  time_limit: upload_time_limit,
-}
 
 pub fn add_routes(edit router: http.Router<User>) {
   router.read("GET /builds", list_builds)
-  router.with(upload_options, group => group.change_after("POST /builds", read_upload, save_build))
   router.change("DELETE /builds/:id", delete_build)
 }
 
-data BuildSummary is Json, Row {
+pub data BuildSummary is Json, Row {
   id: Id<Builds>,
   label: Text,
   uploaded_at: Moment,
@@ -38,16 +27,6 @@ data BuildSummary is Json, Row {
 
 fn list_builds(_: SignedIn<User>, paging: owned.Wanted<100>) -> Page<BuildSummary> {
   db.page<BuildSummary>(access.builds(), "id desc", paging.page())
-}
-
-// This is the slow part, so it's done before the transaction begins.
-fn read_upload(
-  _: Builder,
-  take _key: http.CallKey,
-  request: http.Request,
-  body: http.Later<Manifest>,
-) -> Frozen<Build> {
-  request.compute(() => Frozen.of(body.read().resolve()))
 }
 
 data LevelRow is Row { build_id: Id<Builds>, name: Text, roots: List<Size>, total_bytes: Int }
@@ -72,7 +51,7 @@ fn bytes_to_save(build: Build) -> Int {
   path_bytes + level_bytes + 12 * (2 * build.paths.size + 3 * build.assets.references.size)
 }
 
-fn save_build(builder: Builder, edit tx: Tx, build: Frozen<Build>) -> Created<BuildSummary> {
+pub fn save_build(builder: Builder, edit tx: Tx, build: Frozen<Build>) -> Created<BuildSummary> {
   // Other uploads wait for this one, so if this server hangs, it gets no longer than its build
   // needs.
   slow_link.allow_pauses(edit tx, slow_link.pause_to_send(bytes_to_save(build)))

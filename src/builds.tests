@@ -141,7 +141,7 @@ test "a retry is told to wait while a dead server's hold on its key lasts" {
   with_server(() => {
     machine = hire("machine", :builder).with_header("idempotency-key", "k")
     _ = simulate(
-      replay: "stalled(sql_request, 13), outage(sql, 4)",
+      replay: "stalled(sql_request, 17), outage(sql, 5)",
       () => machine.post("/builds", game("1")),
     )
     kill()

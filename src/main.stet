@@ -20,12 +20,14 @@ import ./exceptions
 import ./health
 import ./inspection
 import ./levels
+import ./uploading
 
-fn add_routes(edit router: http.Router<User>, opened: db.Database) {
-  from opened
+fn add_routes(edit router: http.Router<User>, opened: db.Database, for_uploads: db.Database) {
+  from opened, for_uploads
 
   accounts.add_routes(edit router)
   builds.add_routes(edit router)
+  uploading.add_routes(edit router, for_uploads)
   levels.add_routes(edit router)
   contents.add_routes(edit router)
   advice.add_routes(edit router)
@@ -54,6 +56,9 @@ fn main() {
   var opened = db.open_from_settings(db.all_serializable())
   opened.migrate<database.Migrations>()
 
+  // Uploads are the exception, as uploading.stet explains.
+  for_uploads = db.open_from_settings(db.all_read_committed())
+
   // Up to four cores serve requests. They share what's created above, and the database's
   // connections. Each has its own copy of anything that's created inside this call.
   with inspection.Turns = Semaphore.new(inspection.max_at_once),
@@ -66,7 +71,7 @@ fn main() {
           http_config,
           request => access.sign_in(request, admin_token),
           http.json_errors,
-          router => add_routes(edit router, opened),
+          router => add_routes(edit router, opened, for_uploads),
         )
       }
     })
