@@ -26,7 +26,7 @@ None.
 - One service holds one game, for one kind of headset. Uploads are saved one at a time, and the latest build is the one that was saved last, even if that's a slow or retried upload of an older version.
 - All accounts are trusted not to flood the service. Nothing limits how many builds, marks or requests for exceptions are kept, or how many uploads run at once.
 - The health check asks the database twice a second, and counts it as lost if that fails or takes over 8 s. If the check has no connection, as after an outage, a database with no room for one counts as lost too.
-- One account's writes take turns. Revoking or replacing its token waits for those that have reached the database, and the rest get 401. A read that's under way may still be answered.
+- One account's writes take turns. Revoking or replacing its token waits for those that have reached the database, and the rest get 401. A deletion that waits over 30 s for its account's upload gets 503. A read that's under way may still be answered.
 - Paths and levels' names are compared byte for byte. Marks, budgets and exceptions go by those, so a new name in a build leaves them behind, and nothing warns of it. A level shows `no_budget` under its new name until a lead renames it here too, or sets one. A marked reference is suggested again once one of its assets is renamed.
 - An empty `?build=` means the latest build, and a query's unknown names are ignored.
 - An older build is shown with today's marks, budgets and exceptions.

@@ -41,7 +41,7 @@ An upload is a whole picture of the game, with a `label` that no other build has
 
 A build may have 250,000 assets, a million references and 500 levels, in 192 MiB of JSON. A path or a level's name may have 1,000 bytes, and the assets' paths 64 MiB in all. A size, a budget or an exception is at most 1 TiB. On a build of the largest size, whose every level loaded everything, an upload took 19 to 34 s, 100 suggestions took 4 to 9 s, and the server's memory peaked at 1 GB. Uploads that overlap each take their own memory, which came to 5 GB for four of the heaviest.
 
-Uploads need a link of 20 Mbit/s or more between the server and its database. At that speed, a build of the largest size took 18 s, and one with 34 million roots 2 minutes. Uploads are saved one at a time, and each has 30 minutes, including its wait for the others.
+Uploads need a link of 20 Mbit/s or more between the server and its database. At that speed, a build of the largest size took 18 s, and one with 34 million roots took 2 minutes and 2 GB of memory. Uploads are saved one at a time, and each has 30 minutes, including its wait for the others. If a server hangs during one, the others wait for about four times as long as its build would need at that speed.
 
 ## A plan
 Suggestions overlap, and miss what two references hold between them. A plan is one list of work that adds up. This one has to keep the oak and its bark:

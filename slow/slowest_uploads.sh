@@ -1,6 +1,6 @@
 #!/bin/sh
 # Runs the heaviest uploads that are allowed through tmp/main, on a new database that it reaches at
-# 20 Mbit/s. It takes 8 minutes or so, and 12 GB of memory.
+# 20 Mbit/s. It takes 7 minutes or so, and several GB of memory.
 set -e
 cd "$(dirname "$0")/.."
 DATA=$(mktemp -d)
