@@ -142,7 +142,7 @@ Suggestions and previews (src/cuts.stet):
 
 Plans (src/planning.stet):
 - `start_bytes` is exactly the level's total after your own cuts.
-- No step cuts a reference that's essential or marked (11).
+- No step cuts a reference that's essential or marked (3).
 - A plan has at most 20 steps, and each cuts from 1 to `max_cuts` of the build's references.
 - It says `reached` just if its `remaining_bytes` is at or under the target, and has no step after that. It says `step_limit` just if it has 20 steps and is still over.
 - A well-formed request for a level that has a target is refused only if it names a reference or an asset that the build lacks, or if your own cuts unload an asset that you keep.
@@ -159,7 +159,7 @@ A request that fails one of these checks gets 500, and not a wrong answer.
 These are in src/database.stet. They don't stop whoever owns the database from using `truncate`, or dropping a rule.
 - A build is saved with its graph, and with as many assets, references and levels as its row says. None of its rows is updated, no level is added later, and a level or the graph only goes with the whole build (7).
 - An exception starts as pending, is decided once, and is revoked at most once, each time in a lead's name (6). Its terms, its reason, and who asked and who decided and when, never change, and it's never deleted (8).
-- A moved exception has just one new level, which is set in a lead's name (14).
+- A moved exception has just one new level, which is set in a lead's name (13).
 
 ### Only tested
 - The estimates, which assets are held only through which (5), that a chain is a shortest one, and the order of ties. These are compared with a plain model on drawn levels of up to 80 assets. The first three are also compared with another algorithm on one build of 50,000 assets, or of 250,000 in slow/largest_build.sh.
@@ -167,9 +167,9 @@ These are in src/database.stet. They don't stop whoever owns the database from u
 - That a plan's target is the budget plus the exceptions that stand, and that it uses those, the marks and the build as they were at one moment.
 - Reading an upload's JSON, the SQL that saves a build and reads it back, finding the build, the level and the marks, and sending the answers. src/answers.tests uploads two drawn builds, and compares each route's answers about their levels with the model's.
 - Finding a level's budget and exceptions, which is compared with a plain list after each of a series of drawn requests and decisions.
-- All else about renames and removing a budget (13, 14, 16 and 17). src/renames.tests compares drawn series of them with a plain model, holds one up while others read, write and rename, and crashes the server during one.
+- All else about renames and removing a budget (13, 14 and 15). src/renames.tests compares drawn series of them with a plain model, holds one up while others read, write and rename, and crashes the server during one.
 - That a build is shown with the marks that were made before it arrived, even to a request that had to wait.
-- That a slow link refuses no upload (15). test/slow_link.py and test/heavy_parts.py send builds of several shapes at 20 Mbit/s, test/busy_link.py sends 12 at once beside other writes, and slow/slowest_uploads.sh sends the largest of each shape.
+- That a slow link refuses no upload (16). test/slow_link.py and test/heavy_parts.py send builds of several shapes at 20 Mbit/s, test/busy_link.py sends 12 at once beside other writes, and slow/slowest_uploads.sh sends the largest of each shape.
 - That uploads which overlap are listed in the order that they were saved, so that the last is the latest.
 - That nothing is saved with a token once it's revoked or replaced (9). src/accounts.tests ends a token during each kind of write.
 - The health check. src/health.tests has the database refuse connections, go silent, answer slowly and lock every table.
