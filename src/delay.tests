@@ -2,11 +2,11 @@
 // A scene's statements otherwise take no time.
 import sql
 import tasks
-import server/db { Db }
+import server/db { Db, Tx }
 import server/scenarios { wait }
 import server/test_db
 
-// The statement that counts `writes_left` down to 0 waits for the test's lock.
+// The statement that counts `writes_left` down to 0 waits for `Lock.gate`.
 const gate: Sql = """
   do $do$ declare name text; begin
     create sequence writes_left increment -1 maxvalue 99;
@@ -22,12 +22,47 @@ const gate: Sql = """
   end $do$
   """
 
-fn keep_gate_shut(writes: Int, time: Duration) {
+type Lock = gate | graphs | every_table
+
+fn Lock.acquire(self, edit tx: Tx) {
+  _ = match self {
+    :gate => tx.execute_and_count("select pg_advisory_xact_lock(0, 0)")
+    :graphs => tx.execute_and_count("do $$ begin lock table build_graph; end $$")
+    :every_table => tx.execute_and_count("""
+      do $$ declare name text; begin
+        for name in select tablename from pg_tables where schemaname = 'public' loop
+          execute format('lock table %I', name);
+        end loop;
+      end $$
+      """)
+  }
+}
+
+// Holds a lock for `time`. `slow` starts half a second into that, and `meanwhile` after another.
+fn while_locked<A: Owned, B: Owned>(
+  lock: Lock,
+  time: Duration,
+  slow: concurrent fn() -> A,
+  meanwhile: concurrent fn() -> B,
+) -> (A, B) {
+  (_, results) = tasks.all(
+    () => hold_lock(lock, time),
+    () => {
+      wait(500ms)
+      tasks.all(slow, () => {
+        wait(500ms)
+        meanwhile()
+      })
+    },
+  )
+
+  results
+}
+
+fn hold_lock(lock: Lock, time: Duration) {
   with db.Pool = db.new_pool(), Db = test_db.of_scene() {
-    _ = db.execute("{gate}")
-    _ = db.execute("select setval('writes_left', {writes})")
     db.bulk_transaction(tx => {
-      _ = tx.execute_and_count("select pg_advisory_xact_lock(0, 0)")
+      lock.acquire(edit tx)
       _ = tasks.sleep(time)
     })
   }
@@ -40,23 +75,12 @@ pub fn hold_up<A: Owned, B: Owned>(
   slow: concurrent fn() -> A,
   meanwhile: concurrent fn() -> B,
 ) -> (A, B) {
-  overlap(() => keep_gate_shut(writes, 2s), slow, meanwhile)
-}
+  with db.Pool = db.new_pool(), Db = test_db.of_scene() {
+    _ = db.execute("{gate}")
+    _ = db.execute("select setval('writes_left', {writes})")
+  }
 
-fn overlap<A: Owned, B: Owned>(
-  obstacle: concurrent fn(),
-  slow: concurrent fn() -> A,
-  meanwhile: concurrent fn() -> B,
-) -> (A, B) {
-  (_, results) = tasks.all(obstacle, () => {
-    wait(500ms)
-    tasks.all(slow, () => {
-      wait(500ms)
-      meanwhile()
-    })
-  })
-
-  results
+  while_locked(:gate, 2s, slow, meanwhile)
 }
 
 // Runs `slow`, which is held up for over a second as it reads a build's graph. `meanwhile` starts
@@ -65,7 +89,7 @@ pub fn hold_up_graph<A: Owned, B: Owned>(
   slow: concurrent fn() -> A,
   meanwhile: concurrent fn() -> B,
 ) -> (A, B) {
-  overlap(() => lock_graphs(2s), slow, meanwhile)
+  while_locked(:graphs, 2s, slow, meanwhile)
 }
 
 // Runs `slow` while every table is locked for `time`. `meanwhile` starts just after it.
@@ -74,29 +98,5 @@ pub fn while_tables_are_locked<A: Owned, B: Owned>(
   slow: concurrent fn() -> A,
   meanwhile: concurrent fn() -> B,
 ) -> (A, B) {
-  overlap(() => lock_tables(time), slow, meanwhile)
-}
-
-fn lock_tables(time: Duration) {
-  with db.Pool = db.new_pool(), Db = test_db.of_scene() {
-    db.bulk_transaction(tx => {
-      _ = tx.execute_and_count("""
-        do $$ declare name text; begin
-          for name in select tablename from pg_tables where schemaname = 'public' loop
-            execute format('lock table %I', name);
-          end loop;
-        end $$
-        """)
-      _ = tasks.sleep(time)
-    })
-  }
-}
-
-fn lock_graphs(time: Duration) {
-  with db.Pool = db.new_pool(), Db = test_db.of_scene() {
-    db.bulk_transaction(tx => {
-      _ = tx.execute_and_count("do $$ begin lock table build_graph; end $$")
-      _ = tasks.sleep(time)
-    })
-  }
+  while_locked(:every_table, time, slow, meanwhile)
 }
