@@ -3,7 +3,7 @@ import tasks
 import server/scenarios { Reply, TestClient, anonymous, wait }
 import server/test_db
 import ./delay { hold_up }
-import ./studio { admin, game, hire, with_server, with_token }
+import ./studio { Team, account_id, admin, game, hire, hire_team, with_server, with_token }
 
 with scenarios, Keys, keys.KeyChecks = studio.secrets()
 
@@ -22,7 +22,7 @@ test "a token stops working when it's replaced or revoked" {
   with_server(() => {
     // Someone who is signed in gets 403 from the admin's routes, and a stranger gets 401.
     ann = hire("ann", :artist)
-    id = admin().get("/accounts").int_at("items.1.id")
+    id = account_id(ann)
     expect ann.post("/accounts/{id}/token", "").status() == 403
 
     renewed = with_token("ann", admin().post("/accounts/{id}/token", "").text_at("token"))
@@ -31,7 +31,7 @@ test "a token stops working when it's replaced or revoked" {
 
     expect admin().delete("/accounts/{id}/token").status() == 204
     expect renewed.get("/accounts").status() == 401
-    expect admin().post("/accounts/1/token", "").status() == 404
+    expect admin().post("/accounts/{account_id(admin())}/token", "").status() == 404
   })
 }
 
@@ -42,7 +42,7 @@ test "an upload isn't saved once its token has been revoked" {
       1,
       () => machine.post("/builds", game("1")),
       () => {
-        expect admin().delete("/accounts/2/token").status() == 204
+        expect admin().delete("/accounts/{account_id(machine)}/token").status() == 204
         ann.get("/builds").int_at("items.size")
       },
     )
@@ -68,21 +68,21 @@ table Write | role: Role | method: Str | path: Str               | body: Str {
 
 fn Write.send(self, client: TestClient) -> Reply { client.call(@method, @path, @body) }
 
-// Returns the caller for `write`, whose account is number 2.
+// Saves build 1, mark 1, a budget, the approved exception 1 and the pending exception 2. Returns
+// another caller, who may send `write`.
 fn prepare_writes(write: Write) -> TestClient {
-  caller = hire("leaver", write.role)
-  lea = hire("lea", :lead)
-  _ = hire("machine", :builder).post("/builds", game("1"))
+  Team { machine, lea, .. } = hire_team()
+  _ = machine.post("/builds", game("1"))
   _ = lea.post("/essentials", `{"from": "room", "to": "painting", "reason": "x"}`)
   _ = lea.put("/levels/cellar/budget", `{"bytes": 2}`)
   for _ in 0..2 { _ = Write.ask.send(lea) }
   _ = lea.post("/exceptions/1/approve", "")
-  caller
+  hire("leaver", write.role)
 }
 
-// "DELETE" revokes the caller's token, and "POST" replaces it. Returns what's stored just after.
-fn end_token(method: Str) -> List<List<Text?>> {
-  expect admin().call(method, "/accounts/2/token", "").status()
+// "DELETE" revokes the account's token, and "POST" replaces it. Returns what's stored just after.
+fn end_token(account: Int, method: Str) -> List<List<Text?>> {
+  expect admin().call(method, "/accounts/{account}/token", "").status()
     == if method == "POST" { 201 } else { 204 }
   studio_rows()
 }
@@ -100,7 +100,8 @@ test "a write that has begun to save is done before its token's end is confirmed
   (write, method) = (each(Write.all), each("DELETE", "POST"))
   with_server(() => {
     caller = prepare_writes(write)
-    (reply, at_the_end) = hold_up(1, () => write.send(caller), () => end_token(method))
+    account = account_id(caller)
+    (reply, at_the_end) = hold_up(1, () => write.send(caller), () => end_token(account, method))
     expect studio_rows() == at_the_end
     expect 200 <= reply.status() < 300
   })
@@ -110,6 +111,7 @@ test "a write is refused if its token ends between signing in and saving" {
   (write, method) = (each(Write.all), each("DELETE", "POST"))
   with_server(() => {
     caller = prepare_writes(write)
+    account = account_id(caller)
     before = studio_rows()
 
     // The slow reply is the one that says whose the token is.
@@ -119,7 +121,7 @@ test "a write is refused if its token ends between signing in and saving" {
         () => write.send(caller),
         () => {
           wait(500ms)
-          end_token(method)
+          end_token(account, method)
         },
       ),
     )
@@ -138,11 +140,12 @@ test "a write whose body is slow to arrive is taken, if its token stands" {
 test "more writes can't keep a token from being revoked" {
   with_server(() => {
     ann = prepare_writes(:ask)
+    account = account_id(ann)
     (_, (_, later)) = hold_up(
       1,
       () => Write.ask.send(ann),
       () => tasks.all(
-        () => end_token("DELETE"),
+        () => end_token(account, "DELETE"),
         () => {
           wait(500ms)
           Write.ask.send(ann)

@@ -1,7 +1,7 @@
 import keys
 import tasks
 import server/scenarios { Reply, TestClient }
-import ./studio { game, hire, with_server }
+import ./studio { game, hire, with_build, with_server }
 
 with scenarios, Keys, keys.KeyChecks = studio.secrets()
 
@@ -15,9 +15,7 @@ fn preview(client: TestClient, pairs: [(Str, Str)]) -> Reply {
 }
 
 test "the stray reference comes first, and what's shared is promised to nobody" {
-  with_server(() => {
-    _ = hire("machine", :builder).post("/builds", game("1"))
-    ann = hire("ann", :artist)
+  with_build(game("1"), (ann, _) => {
     expect suggested(ann.get("/levels/cellar/cuts")) == [
       ("room", "painting", 57_120),
       ("painting", "forest", 57_100),
@@ -47,9 +45,7 @@ test "a build with a suggestion made is lighter by exactly what was promised" {
 }
 
 test "several cuts together may free more than their sum, or less" {
-  with_server(() => {
-    _ = hire("machine", :builder).post("/builds", game("1"))
-    ann = hire("ann", :artist)
+  with_build(game("1"), (ann, _) => {
     trees = preview(ann, [("forest", "oak"), ("forest", "pine"), ("forest", "oak")])
     expect trees.int_at("freed_bytes") == 57_000 and trees.int_at("remaining_bytes") == 830
     expect preview(ann, [("room", "painting"), ("forest", "oak")]).int_at("freed_bytes") == 57_120

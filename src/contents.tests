@@ -1,6 +1,6 @@
 import keys
 import server/scenarios { Reply }
-import ./studio { game, hire, with_server }
+import ./studio { game, with_build }
 
 with scenarios, Keys, keys.KeyChecks = studio.secrets()
 
@@ -10,9 +10,7 @@ fn listed(reply: Reply) -> List<(Text, Int, Text?)> {
 }
 
 test "a level's assets are listed once each, with what holds them" {
-  with_server(() => {
-    _ = hire("machine", :builder).post("/builds", game("1"))
-    ann = hire("ann", :artist)
+  with_build(game("1"), (ann, _) => {
     expect listed(ann.get("/levels/cellar/assets")) == [
       ("room", 57_830, none),
       ("painting", 57_120, "room"),
@@ -32,9 +30,7 @@ test "a level's assets are listed once each, with what holds them" {
 }
 
 test "what's held only through an asset leaves out what it shares" {
-  with_server(() => {
-    _ = hire("machine", :builder).post("/builds", game("1"))
-    ann = hire("ann", :artist)
+  with_build(game("1"), (ann, _) => {
     held = listed(ann.get("/levels/cellar/assets?only_through=painting"))
     expect held.map(asset => asset.0) == ["forest", "bark", "pine", "oak"]
     expect listed(ann.get("/levels/cellar/assets?only_through=oak")).is_empty()
@@ -44,9 +40,7 @@ test "what's held only through an asset leaves out what it shares" {
 }
 
 test "an asset is explained by the shortest chain to it" {
-  with_server(() => {
-    _ = hire("machine", :builder).post("/builds", game("1"))
-    ann = hire("ann", :artist)
+  with_build(game("1"), (ann, _) => {
     expect ann.get("/levels/cellar/why?asset=stone").json_at("chain") == `["room","wall","stone"]`
     expect ann.get("/levels/cellar/why?asset=room").json_at("chain") == `["room"]`
     expect ann.get("/levels/cellar/why?asset=bark").text_at("asset.held_only_through") == "forest"

@@ -2,7 +2,7 @@ import keys
 import tasks
 import server/scenarios { Reply, TestClient }
 import ./inspection
-import ./studio { admin, game, hire, with_server }
+import ./studio { Team, admin, game, hire, hire_team, with_server }
 
 with scenarios, Keys, keys.KeyChecks = studio.secrets()
 
@@ -14,7 +14,7 @@ fn best_cut(client: TestClient) -> Text { client.get("/levels/cellar/cuts").text
 
 test "a marked reference isn't suggested in any build, until a lead takes the mark away" {
   with_server(() => {
-    (machine, ann, lea) = (hire("machine", :builder), hire("ann", :artist), hire("lea", :lead))
+    Team { machine, ann, lea } = hire_team()
     _ = machine.post("/builds", game("1"))
     expect best_cut(ann) == "painting"
 

@@ -4,16 +4,13 @@ import tasks
 import server/db { Db }
 import server/scenarios { Reply, TestClient, wait }
 import server/test_db
-import ./studio { admin, broken_rule, game, hire, with_server }
+import ./studio { account_id, admin, broken_rule, game, hire, with_build }
 
 with scenarios, Keys, keys.KeyChecks = studio.secrets()
 
-// The cellar is 830 bytes over its budget, and the meadow 600. The artist's account is number 2,
-// and the lead's is 3.
+// The cellar is 830 bytes over its budget, and the meadow 600.
 fn over_budget(scene: fn(TestClient, TestClient)) {
-  with_server(() => {
-    (ann, lea) = (hire("ann", :artist), hire("lea", :lead))
-    _ = hire("machine", :builder).post("/builds", game("1"))
+  with_build(game("1"), (ann, lea) => {
     for level in ["cellar", "meadow"] { _ = lea.put("/levels/{level}/budget", `{"bytes": 57000}`) }
     scene(ann, lea)
   })
@@ -43,11 +40,11 @@ test "an exception counts for its own level, from a lead's approval until it's r
     expect lea.post("/exceptions/{id}/revoke", "").status() == 409
     expect over_by(ann) == 830
 
-    expect lea.post("/exceptions/{id}/approve", "").int_at("decided_by") == 3
+    expect lea.post("/exceptions/{id}/approve", "").int_at("decided_by") == account_id(lea)
     expect ann.get("/levels/cellar").text_at("verdict") == "within_exceptions"
     expect ann.get("/levels/meadow").int_at("over_bytes") == 600
 
-    expect lea.post("/exceptions/{id}/revoke", "").int_at("revoked_by") == 3
+    expect lea.post("/exceptions/{id}/revoke", "").int_at("revoked_by") == account_id(lea)
     expect lea.post("/exceptions/{id}/approve", "").status() == 409
     expect over_by(ann) == 830
   })
@@ -172,18 +169,19 @@ test "whatever is asked for and decided, a level gets just what its lead still a
 test "the database refuses an approval that no lead gave" {
   over_budget((ann, lea) => {
     id = ask(ann, 830).int_at("id")
+    (ann_id, lea_id) = (account_id(ann), account_id(lea))
     with db.Pool = db.new_pool(), Db = test_db.of_scene() {
       expect broken_rule(() => db.execute("""
-        update budget_exception set status = 'approved', decided_by = 2
+        update budget_exception set status = 'approved', decided_by = {ann_id}
         """))
         == "only_leads_decide"
       expect broken_rule(() => db.execute("""
-        update budget_exception set status = 'approved', decided_by = 3, extra_bytes = 9999
+        update budget_exception set status = 'approved', decided_by = {lea_id}, extra_bytes = 9999
         """))
         == "terms_never_change"
       expect broken_rule(() => db.execute("""
         insert into budget_exception (level, extra_bytes, reason, status, requested_by, decided_by)
-        values ('cellar', 1, '', 'approved', 2, 2)
+        values ('cellar', 1, '', 'approved', {ann_id}, {ann_id})
         """))
         == "exception_starts_pending"
 
@@ -198,21 +196,22 @@ test "the database refuses a revocation that rewrites the request or its approva
   over_budget((ann, lea) => {
     id = ask(ann, 830).int_at("id")
     approval = lea.post("/exceptions/{id}/approve", "")
-    lou = hire("lou", :lead)  // Account number 5.
+    lou = hire("lou", :lead)
+    lou_id = account_id(lou)
     wait(1s)
     with db.Pool = db.new_pool(), Db = test_db.of_scene() {
       changes: List<(sql.Fragment<Exception>, Str)> = [
-        ("decided_by = 5", "approval_never_changes"),
+        ("decided_by = {lou_id}", "approval_never_changes"),
         ("decided_at = now()", "approval_never_changes"),
         ("decided_at = null", "approval_never_changes"),
         ("id = 99", "request_never_changes"),
         ("reason = 'Another.'", "request_never_changes"),
-        ("requested_by = 5", "request_never_changes"),
+        ("requested_by = {lou_id}", "request_never_changes"),
         ("requested_at = now()", "request_never_changes"),
       ]
       for (change, rule) in changes {
         expect broken_rule(() => db.execute("""
-          update budget_exception set status = 'revoked', revoked_by = 5, {change}
+          update budget_exception set status = 'revoked', revoked_by = {lou_id}, {change}
           """))
           == rule
       }
@@ -221,7 +220,8 @@ test "the database refuses a revocation that rewrites the request or its approva
     }
 
     revoked = lou.post("/exceptions/{id}/revoke", "")
-    expect revoked.int_at("decided_by") == 3 and revoked.int_at("revoked_by") == 5
+    expect revoked.int_at("decided_by") == account_id(lea)
+      and revoked.int_at("revoked_by") == lou_id
     expect revoked.text_at("decided_at") == approval.text_at("decided_at")
   })
 }

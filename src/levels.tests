@@ -1,7 +1,7 @@
 import keys
 import server/scenarios { anonymous, kill, start }
 import ./names { LevelName }
-import ./studio { admin, game, hire, with_server }
+import ./studio { Team, admin, game, hire, hire_team, with_server }
 
 with scenarios, Keys, keys.KeyChecks = studio.secrets()
 
@@ -63,7 +63,7 @@ test "every level that's accepted can be asked about" {
 
 test "a lead sets a level's budget, which later builds are held to" {
   with_server(() => {
-    (machine, ann, lea) = (hire("machine", :builder), hire("ann", :artist), hire("lea", :lead))
+    Team { machine, ann, lea } = hire_team()
     _ = machine.post("/builds", game("1"))
     for other in [machine, ann, admin()] {
       expect other.put("/levels/cellar/budget", `{"bytes": 99999}`).status() == 403

@@ -5,7 +5,7 @@ import tasks
 import server/scenarios { Reply, TestClient, anonymous, wait }
 import ./delay
 import ./inspection
-import ./studio { admin, hire, with_server }
+import ./studio { Team, admin, hire, hire_team, with_build, with_server }
 
 with scenarios, Keys, keys.KeyChecks = studio.secrets()
 
@@ -27,11 +27,9 @@ const cellar: Str = """
     \{"from": "wall", "to": "stone"}, \{"from": "radio", "to": "song"}]}
   """
 
-// The scene gets an artist and a lead. The cellar's budget is 1,000 bytes.
+// The cellar's budget is 1,000 bytes.
 fn in_cellar(scene: fn(TestClient, TestClient)) {
-  with_server(() => {
-    (ann, lea) = (hire("ann", :artist), hire("lea", :lead))
-    expect hire("machine", :builder).post("/builds", cellar).status() == 201
+  with_build(cellar, (ann, lea) => {
     expect lea.put("/levels/cellar/budget", `{"bytes": 1000}`).status() == 204
     scene(ann, lea)
   })
@@ -83,8 +81,8 @@ const by_single_cuts: List<Text> = [
 
 test "a plan gets a level under its budget, and a preview of it agrees" {
   with_server(() => {
-    (ann, lea) = (hire("ann", :artist), hire("lea", :lead))
-    build = hire("machine", :builder).post("/builds", cellar).int_at("id")
+    Team { machine, ann, lea } = hire_team()
+    build = machine.post("/builds", cellar).int_at("id")
     expect plan(ann).status() == 400 and plan(ann).text_at("field") == "target_bytes"
     expect lines(plan(ann, `{"target_bytes": 1000}`)) == [forest, radio, "reached"]
 

@@ -10,15 +10,15 @@ import server/test_db
 import ./database
 import ./delay { hold_up, hold_up_graph }
 import ./main
-import ./studio { admin, broken_rule, hire, with_server }
+import ./studio { Team, account_id, admin, broken_rule, hire, hire_team, with_build, with_server }
 
 with scenarios, Keys, keys.KeyChecks = studio.secrets()
 
-// Uploads a build whose levels are each a name and a root, and returns its id. A level whose root
-// is the room totals 6,250 bytes, and one whose root is the wall totals 200.
-fn upload(machine: TestClient, label: Str, levels: [(Str, Str)]) -> Int {
+// A build whose levels are each a name and a root. A level whose root is the room totals 6,250
+// bytes, and one whose root is the wall totals 200.
+fn build_of(label: Str, levels: [(Str, Str)]) -> Text {
   listed = levels.map(((name, root)) => "\{\"name\": {json.quote(name)}, \"roots\": [\"{root}\"]}")
-  build = """
+  """
     \{"label": "{label}", "levels": [{listed.join(", ")}],
     "assets": [
       \{"path": "room", "bytes": 10}, \{"path": "wall", "bytes": 200},
@@ -27,7 +27,10 @@ fn upload(machine: TestClient, label: Str, levels: [(Str, Str)]) -> Int {
       \{"from": "room", "to": "wall"}, \{"from": "room", "to": "radio"},
       \{"from": "radio", "to": "song"}]}
     """
-  machine.post("/builds", build).int_at("id")
+}
+
+fn upload(machine: TestClient, label: Str, levels: [(Str, Str)]) -> Int {
+  machine.post("/builds", build_of(label, levels)).int_at("id")
 }
 
 fn rename(client: TestClient, from: Str, to: Str, query: Str = "") -> Int {
@@ -61,7 +64,7 @@ fn decide(lead: TestClient, id: Int, step: Str) -> Reply {
 
 test "a budget follows its level from name to name, as in the ticket's cases" {
   with_server(() => {
-    (machine, ann, lea) = (hire("machine", :builder), hire("ann", :artist), hire("lea", :lead))
+    Team { machine, ann, lea } = hire_team()
 
     // 1. Only a lead may rename.
     first = upload(machine, "1", [("crypt", "room"), ("attic", "wall")])
@@ -170,15 +173,9 @@ fn extra_for(client: TestClient, level: Str) -> Int {
   client.get("/levels/{level}").int_at("exception_bytes")
 }
 
-// The crypt, the vault and the tomb each total 6,250 bytes, and have no budget. The artist's
-// account is number 2, and the lead's is 3.
+// The crypt, the vault and the tomb each total 6,250 bytes, and have no budget.
 fn three_levels(scene: fn(TestClient, TestClient)) {
-  with_server(() => {
-    (ann, lea) = (hire("ann", :artist), hire("lea", :lead))
-    levels: [(Str, Str)] = [("crypt", "room"), ("vault", "room"), ("tomb", "room")]
-    _ = upload(hire("machine", :builder), "1", levels)
-    scene(ann, lea)
-  })
+  with_build(build_of("1", [("crypt", "room"), ("vault", "room"), ("tomb", "room")]), scene)
 }
 
 fn grant(lead: TestClient, level: Str, extra_bytes: Int, expires_at: Moment? = none) -> Int {
@@ -264,12 +261,14 @@ test "an exception keeps the record of what was asked, and says where it counts 
 test "a budget and an exception from before there were renames can be moved" {
   older: [Sql] = [
     "insert into account (name, role) values ('lou', 'lead')",
-    "insert into budget values ('crypt', 1000, 2)",
+    "insert into budget select 'crypt', 1000, id from account where name = 'lou'",
     """
       insert into budget_exception (level, extra_bytes, reason, status, requested_by)
-      values ('crypt', 50, 'Demo', 'pending', 2)
+      select 'crypt', 50, 'Demo', 'pending', id from account where name = 'lou'
       """,
-    "update budget_exception set status = 'approved', decided_by = 2, decided_at = now()",
+    """
+      update budget_exception set status = 'approved', decided_by = requested_by, decided_at = now()
+      """,
   ]
   test_db.run(main.main, database.Migrations.steps[..23], inserts: older, () => {
     lea = hire("lea", :lead)
@@ -282,14 +281,17 @@ test "a budget and an exception from before there were renames can be moved" {
 
 test "the database refuses a move that no lead made" {
   three_levels((ann, lea) => {
-    (_, _) = (ask(ann, "crypt", 1), ask(ann, "tomb", 1))
+    (_, unmoved) = (ask(ann, "crypt", 1), ask(ann, "tomb", 1))
+    ann_id = account_id(ann)
     expect hand_over(lea, "crypt", "vault") == 204
     with db.Pool = db.new_pool(), Db = test_db.of_scene() {
-      expect broken_rule(() => db.execute("insert into exception_move values (2, 'vault', 2)"))
-        == "only_leads_move"
-      expect broken_rule(() => db.execute("update exception_move set level = 'tomb', moved_by = 2"))
-        == "only_leads_move_again"
-      expect broken_rule(() => db.execute("update exception_move set exception_id = 2"))
+      expect broken_rule(
+        () => db.execute("insert into exception_move values ({unmoved}, 'vault', {ann_id})")
+      ) == "only_leads_move"
+      expect broken_rule(
+        () => db.execute("update exception_move set level = 'tomb', moved_by = {ann_id}")
+      ) == "only_leads_move_again"
+      expect broken_rule(() => db.execute("update exception_move set exception_id = {unmoved}"))
         == "only_leads_move_again"
       expect broken_rule(() => db.execute("delete from exception_move")) == "moves_are_kept"
     }
@@ -339,7 +341,7 @@ test "a level that's still in the build isn't renamed unless the lead says that 
 
 test "a budget that was set too soon can be removed, so that the rename goes through" {
   with_server(() => {
-    (machine, ann, lea) = (hire("machine", :builder), hire("ann", :artist), hire("lea", :lead))
+    Team { machine, ann, lea } = hire_team()
 
     // 4. The new name is given a budget before the rename.
     _ = upload_rooms(machine, "3", ["cellar"])

@@ -29,6 +29,34 @@ pub fn hire(name: Str, role: Role) -> TestClient {
   with_token(name, admin().post("/accounts", body).text_at("token"))
 }
 
+// For a test that names an account in a route or in SQL.
+pub fn account_id(client: TestClient) -> Int {
+  accounts = admin().get("/accounts")
+  for at in 0..accounts.int_at("items.size") {
+    if accounts.text_at("items.{at}.name") == client.name {
+      return accounts.int_at("items.{at}.id")
+    }
+  }
+
+  panic("nobody of that name was hired")
+}
+
+// A build machine, an artist and a lead.
+pub data Team { machine: TestClient, ann: TestClient, lea: TestClient }
+
+pub fn hire_team() -> Team {
+  Team { machine: hire("machine", :builder), ann: hire("ann", :artist), lea: hire("lea", :lead) }
+}
+
+// Runs a scene once a team's machine has uploaded `build`. The scene gets the artist and the lead.
+pub fn with_build(build: Str, scene: fn(TestClient, TestClient)) {
+  with_server(() => {
+    Team { machine, ann, lea } = hire_team()
+    expect machine.post("/builds", build).status() == 201
+    scene(ann, lea)
+  })
+}
+
 // A painting in the cellar drags in the forest. Both trees use the bark, and the forest shares its
 // stone with the wall. The cellar loads 57,830 bytes, and the meadow 57,600.
 const manifest: Str = embed "../sample-build.json"
