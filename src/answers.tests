@@ -6,6 +6,7 @@ import random { Rng }
 import server/scenarios { Reply, TestClient }
 import ./asset_graph { AssetBytes }
 import ./model { Arrow, Rules, Sketch }
+import ./requests { mark }
 import ./studio { hire, with_server }
 
 with scenarios, Keys, keys.KeyChecks = studio.secrets()
@@ -261,12 +262,8 @@ test "every answer about an older build and the latest is the model's" (seed: In
     var marked = List<(Size, Size)>()
     for arrow in rng.sample(game.arrows, 6) {
       at = rng.below(2)
-      mark = json.object()
-        .put("from", path(arrow.from))
-        .put("to", path(arrow.to))
-        .put("reason", "A clue")
       is_kept = has_pair(uploads[at].sketch(0), arrow)
-      expect ann.post("/essentials?build={ids[at]}", mark.finish()).status()
+      expect mark(ann, path(arrow.from), path(arrow.to), ids[at]).status()
         == if is_kept { 201 } else { 404 }
       if is_kept { marked.push((arrow.from, arrow.to)) }
     }

@@ -1,14 +1,11 @@
 import keys
 import tasks
-import server/scenarios { Reply, TestClient }
+import server/scenarios { TestClient }
 import ./inspection
+import ./requests { mark }
 import ./studio { Team, admin, game, hire, hire_team, with_server }
 
 with scenarios, Keys, keys.KeyChecks = studio.secrets()
-
-fn mark(client: TestClient, from: Str, to: Str) -> Reply {
-  client.post("/essentials", json.encode(NewMark { from, to, reason: "It's a clue." }))
-}
 
 fn best_cut(client: TestClient) -> Text { client.get("/levels/cellar/cuts").text_at("items.0.to") }
 

@@ -2,8 +2,9 @@ import keys
 import random
 import tasks
 import server/db { Db }
-import server/scenarios { Reply, TestClient, wait }
+import server/scenarios { TestClient, wait }
 import server/test_db
+import ./requests { ask, decide, set_budget }
 import ./studio { account_id, admin, broken_rule, game, hire, with_build }
 
 with scenarios, Keys, keys.KeyChecks = studio.secrets()
@@ -11,41 +12,29 @@ with scenarios, Keys, keys.KeyChecks = studio.secrets()
 // The cellar is 830 bytes over its budget, and the meadow 600.
 fn over_budget(scene: fn(TestClient, TestClient)) {
   with_build(game("1"), (ann, lea) => {
-    for level in ["cellar", "meadow"] { _ = lea.put("/levels/{level}/budget", `{"bytes": 57000}`) }
+    for level in ["cellar", "meadow"] { set_budget(lea, level, 57_000) }
     scene(ann, lea)
   })
-}
-
-fn ask(
-  client: TestClient,
-  extra_bytes: ExtraBytes,
-  expires_at: Moment? = none,
-  level: Str = "cellar",
-) -> Reply {
-  new = NewException { level, extra_bytes, reason: "For the demo.", expires_at }
-  client.post("/exceptions", json.encode(new))
 }
 
 fn over_by(client: TestClient) -> Int { client.get("/levels/cellar").int_at("over_bytes") }
 
 test "an exception counts for its own level, from a lead's approval until it's revoked" {
   over_budget((ann, lea) => {
-    id = ask(ann, 830).int_at("id")
+    id = ask(ann, "cellar", 830).int_at("id")
     for other in [ann, admin(), hire("robot", :builder)] {
-      for step in ["approve", "reject", "revoke"] {
-        expect other.post("/exceptions/{id}/{step}", "").status() == 403
-      }
+      for step in ["approve", "reject", "revoke"] { expect decide(other, id, step).status() == 403 }
     }
 
-    expect lea.post("/exceptions/{id}/revoke", "").status() == 409
+    expect decide(lea, id, "revoke").status() == 409
     expect over_by(ann) == 830
 
-    expect lea.post("/exceptions/{id}/approve", "").int_at("decided_by") == account_id(lea)
+    expect decide(lea, id, "approve").int_at("decided_by") == account_id(lea)
     expect ann.get("/levels/cellar").text_at("verdict") == "within_exceptions"
     expect ann.get("/levels/meadow").int_at("over_bytes") == 600
 
-    expect lea.post("/exceptions/{id}/revoke", "").int_at("revoked_by") == account_id(lea)
-    expect lea.post("/exceptions/{id}/approve", "").status() == 409
+    expect decide(lea, id, "revoke").int_at("revoked_by") == account_id(lea)
+    expect decide(lea, id, "approve").status() == 409
     expect over_by(ann) == 830
   })
 }
@@ -53,37 +42,38 @@ test "an exception counts for its own level, from a lead's approval until it's r
 test "approved exceptions add up, and a rejected one stays rejected" {
   over_budget((ann, lea) => {
     for (bytes, step) in [(800, "approve"), (20, "approve"), (5, "reject")] {
-      id = ask(ann, bytes).int_at("id")
-      expect lea.post("/exceptions/{id}/{step}", "").status() == 200
-      expect lea.post("/exceptions/{id}/approve", "").status() == 409
+      id = ask(ann, "cellar", bytes).int_at("id")
+      expect decide(lea, id, step).status() == 200
+      expect decide(lea, id, "approve").status() == 409
     }
 
     expect over_by(ann) == 10
     expect ann.get("/exceptions?status=approved&level=cellar").int_at("items.size") == 2
     expect ann.get("/exceptions?level=meadow").int_at("items.size") == 0
-    expect ask(ann, 1, level: "celar").status() == 404
+    expect ask(ann, "celar", 1).status() == 404
   })
 }
 
 test "an expired exception allows nothing, and can't be asked for or approved" {
   over_budget((ann, lea) => {
     end = Clock.now() + 1m
-    (first, second) = (ask(ann, 830, end).int_at("id"), ask(ann, 830, end).int_at("id"))
-    _ = lea.post("/exceptions/{first}/approve", "")
+    (first, second) =
+      (ask(ann, "cellar", 830, end).int_at("id"), ask(ann, "cellar", 830, end).int_at("id"))
+    _ = decide(lea, first, "approve")
     expect over_by(ann) == 0
 
     wait(1m)
     expect over_by(ann) == 830
-    expect lea.post("/exceptions/{second}/approve", "").text_at("code") == "expired"
-    expect ask(ann, 830, end).status() == 400
+    expect decide(lea, second, "approve").text_at("code") == "expired"
+    expect ask(ann, "cellar", 830, end).status() == 400
   })
 }
 
 test "when two leads decide at once, only one decision stands" {
   over_budget((ann, lea) => {
-    id = ask(ann, 830).int_at("id")
+    id = ask(ann, "cellar", 830).int_at("id")
     (leads, steps) = ([lea, hire("lou", :lead)], ["approve", "reject"])
-    statuses = tasks.map_index(2, at => leads[at].post("/exceptions/{id}/{steps[at]}", "").status())
+    statuses = tasks.map_index(2, at => decide(leads[at], id, steps[at]).status())
     expect statuses.sorted() == [200, 409]
     expect over_by(ann) == if statuses[0] == 200 { 0 } else { 830 }
   })
@@ -92,8 +82,8 @@ test "when two leads decide at once, only one decision stands" {
 test "a retry doesn't ask twice, even if a reply is lost" {
   over_budget((ann, _) => {
     retrying = ann.with_header("idempotency-key", "k")
-    _ = simulate(only: [:lost_reply], () => ask(retrying, 830))
-    expect ask(retrying, 830).status() == 201
+    _ = simulate(only: [:lost_reply], () => ask(retrying, "cellar", 830))
+    expect ask(retrying, "cellar", 830).status() == 201
     expect ann.get("/exceptions").int_at("items.size") == 1
   })
 }
@@ -134,7 +124,7 @@ test "whatever is asked for and decided, a level gets just what its lead still a
       if roll < 3 or asked.is_empty() {
         bytes = 100 * rng.between(1, 6)
         end: Moment? = if rng.chance(0.5) { Clock.now() + 30s } else { none }
-        id = ask(ann, bytes, end, place.name).int_at("id")
+        id = ask(ann, place.name, bytes, end).int_at("id")
         asked.push(ModelException { id, place, bytes, end, status: :pending })
       } else if roll < 8 {
         step = [Step.approve, :approve, :reject, :revoke][rng.below(4)]
@@ -142,14 +132,12 @@ test "whatever is asked for and decided, a level gets just what its lead still a
         edit one = asked[at]
         is_late = step == :approve and one.end is some(end) and end <= Clock.now()
         is_allowed = one.status == step.from and not is_late
-        expect ann.post("/exceptions/{one.id}/{step}", "").status() == 403
-        expect lea.post("/exceptions/{one.id}/{step}", "").status()
-          == if is_allowed { 200 } else { 409 }
+        expect decide(ann, one.id, step.name).status() == 403
+        expect decide(lea, one.id, step.name).status() == if is_allowed { 200 } else { 409 }
         if is_allowed { one.status = step.to }
       } else if roll == 8 {
         budgets[Int(place)] = 57_000 + 100 * rng.below(10)
-        budget = json.object().put("bytes", budgets[Int(place)]).finish()
-        expect lea.put("/levels/{place}/budget", budget).status() == 204
+        set_budget(lea, place.name, budgets[Int(place)])
       } else {
         wait(20s)
       }
@@ -168,7 +156,7 @@ test "whatever is asked for and decided, a level gets just what its lead still a
 
 test "the database refuses an approval that no lead gave" {
   over_budget((ann, lea) => {
-    id = ask(ann, 830).int_at("id")
+    id = ask(ann, "cellar", 830).int_at("id")
     (ann_id, lea_id) = (account_id(ann), account_id(lea))
     with db.Pool = db.new_pool(), Db = test_db.of_scene() {
       expect broken_rule(() => db.execute("""
@@ -185,7 +173,7 @@ test "the database refuses an approval that no lead gave" {
         """))
         == "exception_starts_pending"
 
-      _ = lea.post("/exceptions/{id}/reject", "")
+      _ = decide(lea, id, "reject")
       expect broken_rule(() => db.execute("update budget_exception set status = 'approved'"))
         == "decisions_are_final"
     }
@@ -194,8 +182,8 @@ test "the database refuses an approval that no lead gave" {
 
 test "the database refuses a revocation that rewrites the request or its approval" {
   over_budget((ann, lea) => {
-    id = ask(ann, 830).int_at("id")
-    approval = lea.post("/exceptions/{id}/approve", "")
+    id = ask(ann, "cellar", 830).int_at("id")
+    approval = decide(lea, id, "approve")
     lou = hire("lou", :lead)
     lou_id = account_id(lou)
     wait(1s)
@@ -219,7 +207,7 @@ test "the database refuses a revocation that rewrites the request or its approva
       expect broken_rule(() => db.execute("delete from budget_exception")) == "exceptions_are_kept"
     }
 
-    revoked = lou.post("/exceptions/{id}/revoke", "")
+    revoked = decide(lou, id, "revoke")
     expect revoked.int_at("decided_by") == account_id(lea)
       and revoked.int_at("revoked_by") == lou_id
     expect revoked.text_at("decided_at") == approval.text_at("decided_at")

@@ -5,6 +5,7 @@ import tasks
 import server/scenarios { Reply, TestClient, anonymous, wait }
 import ./delay
 import ./inspection
+import ./requests { ask, decide, grant, mark, set_budget }
 import ./studio { Team, admin, hire, hire_team, with_build, with_server }
 
 with scenarios, Keys, keys.KeyChecks = studio.secrets()
@@ -30,7 +31,7 @@ const cellar: Str = """
 // The cellar's budget is 1,000 bytes.
 fn in_cellar(scene: fn(TestClient, TestClient)) {
   with_build(cellar, (ann, lea) => {
-    expect lea.put("/levels/cellar/budget", `{"bytes": 1000}`).status() == 204
+    set_budget(lea, "cellar", 1000)
     scene(ann, lea)
   })
 }
@@ -60,16 +61,6 @@ fn lines(reply: Reply) -> List<Text> {
 
 fn cuts_of(reply: Reply) -> List<ShownLink> { steps(reply).flat_map(step => step.cuts) }
 
-fn ask_for(client: TestClient, extra_bytes: Int, expires_at: Moment? = none) -> Int {
-  wish = json.object().put("level", "cellar").put("extra_bytes", extra_bytes).put("reason", "Demo")
-  client.post("/exceptions", wish.put("expires_at", expires_at).finish()).int_at("id")
-}
-
-fn mark(client: TestClient, from: Str, to: Str) {
-  body = json.object().put("from", from).put("to", to).put("reason", "A clue").finish()
-  expect client.post("/essentials", body).status() == 201
-}
-
 const forest: Text = "forest, [painting → forest, map → forest], 8100, 6800"
 const radio: Text = "radio, [room → radio], 6040, 760"
 
@@ -86,7 +77,7 @@ test "a plan gets a level under its budget, and a preview of it agrees" {
     expect plan(ann).status() == 400 and plan(ann).text_at("field") == "target_bytes"
     expect lines(plan(ann, `{"target_bytes": 1000}`)) == [forest, radio, "reached"]
 
-    _ = lea.put("/levels/cellar/budget", `{"bytes": 1000}`)
+    set_budget(lea, "cellar", 1000)
     reply = plan(ann)
     expect lines(reply) == [forest, radio, "reached"]
     expect reply.int_at("build") == build and reply.int_at("total_bytes") == 14_900
@@ -99,19 +90,19 @@ test "a plan gets a level under its budget, and a preview of it agrees" {
 
 test "the target includes the exceptions that still stand, unless one is given" {
   in_cellar((ann, lea) => {
-    id = ask_for(ann, 5800)
+    id = ask(ann, "cellar", 5800).int_at("id")
     expect lines(plan(ann)) == [forest, radio, "reached"]
 
-    _ = lea.post("/exceptions/{id}/approve", "")
+    _ = decide(lea, id, "approve")
     expect plan(ann).int_at("target_bytes") == 6800 and lines(plan(ann)) == [forest, "reached"]
     expect lines(plan(ann, `{"target_bytes": 6799}`)) == [forest, radio, "reached"]
     expect lines(plan(ann, `{"target_bytes": 14900}`)) == ["reached"]
 
-    _ = lea.post("/exceptions/{id}/revoke", "")
+    _ = decide(lea, id, "revoke")
     expect plan(ann).int_at("target_bytes") == 1000
 
     // Together these pass the largest target that may be given.
-    _ = lea.post("/exceptions/{ask_for(ann, 1 << 40, Clock.now() + 1m)}/approve", "")
+    _ = grant(lea, "cellar", 1 << 40, Clock.now() + 1m)
     expect plan(ann).int_at("target_bytes") == 1000 + (1 << 40)
     wait(1m)
     expect plan(ann).int_at("target_bytes") == 1000
@@ -184,9 +175,9 @@ test "a kept asset that my own cuts unload is named exactly, however awkward its
 
 test "a mark only rules out the steps that would cut its reference" {
   in_cellar((ann, _) => {
-    mark(ann, "oak", "forest")
+    expect mark(ann, "oak", "forest").status() == 201
     expect lines(plan(ann)) == [forest, radio, "reached"]
-    mark(ann, "map", "forest")
+    expect mark(ann, "map", "forest").status() == 201
     expect lines(plan(ann)) == by_single_cuts
   })
 }
@@ -194,13 +185,13 @@ test "a mark only rules out the steps that would cut its reference" {
 test "a plan that's slow to read its build still uses the budget and exceptions of one moment" {
   in_cellar((ann, lea) => {
     // The second exception is approved before the first expires, so one of them always stands.
-    _ = lea.post("/exceptions/{ask_for(ann, 5800, Clock.now() + 1500ms)}/approve", "")
-    second = ask_for(ann, 7000)
+    _ = grant(lea, "cellar", 5800, Clock.now() + 1500ms)
+    second = ask(ann, "cellar", 7000).int_at("id")
     (reply, _) = delay.hold_up_graph(
       () => plan(ann),
       () => {
-        expect lea.post("/exceptions/{second}/approve", "").status() == 200
-        expect lea.put("/levels/cellar/budget", `{"bytes": 1}`).status() == 204
+        expect decide(lea, second, "approve").status() == 200
+        set_budget(lea, "cellar", 1)
       },
     )
 
@@ -214,8 +205,8 @@ test "artists who plan while a mark, a budget and a build arrive each see one mo
     (robot, first) = (hire("robot", :builder), plan(ann).int_at("build"))
     replies = tasks.map_index(30 * inspection.max_at_once, turn => {
       if turn == 0 {
-        mark(ann, "map", "forest")
-        expect lea.put("/levels/cellar/budget", `{"bytes": 900}`).status() == 204
+        expect mark(ann, "map", "forest").status() == 201
+        set_budget(lea, "cellar", 900)
         expect robot.post("/builds", cellar.replace(`"label": "cellar"`, `"label": "2"`)).status()
           == 201
       }

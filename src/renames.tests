@@ -10,6 +10,7 @@ import server/test_db
 import ./database
 import ./delay { hold_up, hold_up_graph }
 import ./main
+import ./requests { ask, decide, grant, mark, remove_budget, set_budget }
 import ./studio { Team, account_id, admin, broken_rule, hire, hire_team, with_build, with_server }
 
 with scenarios, Keys, keys.KeyChecks = studio.secrets()
@@ -42,24 +43,6 @@ fn rename(client: TestClient, from: Str, to: Str, query: Str = "") -> Int {
 fn hand_over(client: TestClient, from: Str, to: Str, query: Str = "") -> Int {
   body = json.object().put("to", to).put("name_reused", true).finish()
   client.post("/levels/{from.percent_encode()}/rename{query}", body).status()
-}
-
-fn set_budget(lead: TestClient, level: Str, bytes: Int) {
-  body = json.object().put("bytes", bytes).finish()
-  expect lead.put("/levels/{level.percent_encode()}/budget", body).status() == 204
-}
-
-fn remove_budget(client: TestClient, level: Str) -> Int {
-  client.delete("/levels/{level.percent_encode()}/budget").status()
-}
-
-fn ask(client: TestClient, level: Str, extra_bytes: Int, expires_at: Moment? = none) -> Int {
-  wish = json.object().put("level", level).put("extra_bytes", extra_bytes).put("reason", "Demo")
-  client.post("/exceptions", wish.put("expires_at", expires_at).finish()).int_at("id")
-}
-
-fn decide(lead: TestClient, id: Int, step: Str) -> Reply {
-  lead.post("/exceptions/{id}/{step}", "")
 }
 
 test "a budget follows its level from name to name, as in the ticket's cases" {
@@ -103,7 +86,7 @@ test "a budget follows its level from name to name, as in the ticket's cases" {
 
     // 6. What that level is given is its own.
     set_budget(lea, "crypt", 150)
-    expect decide(lea, ask(ann, "crypt", 50), "approve").status() == 200
+    expect decide(lea, ask(ann, "crypt", 50).int_at("id"), "approve").status() == 200
     (crypt, tomb) = (ann.get("/levels/crypt"), ann.get("/levels/tomb"))
     expect crypt.int_at("exception_bytes") == 50 and crypt.text_at("verdict") == "within_exceptions"
     expect tomb.int_at("budget_bytes") == 1000 and tomb.int_at("exception_bytes") == 0
@@ -154,7 +137,7 @@ test "a level with any name can be renamed, even once no build has it, and lose 
     expect lea.get("/levels/vault").int_at("budget_bytes") == 1000
 
     expect rename(lea, "vault", name, "?build={upload_rooms(machine, "3", [name])}") == 204
-    expect remove_budget(lea, name) == 204
+    expect remove_budget(lea, name).status() == 204
   })
 }
 
@@ -178,18 +161,12 @@ fn three_levels(scene: fn(TestClient, TestClient)) {
   with_build(build_of("1", [("crypt", "room"), ("vault", "room"), ("tomb", "room")]), scene)
 }
 
-fn grant(lead: TestClient, level: Str, extra_bytes: Int, expires_at: Moment? = none) -> Int {
-  id = ask(lead, level, extra_bytes, expires_at)
-  expect decide(lead, id, "approve").status() == 200
-  id
-}
-
 test "exceptions count for the new name beside its own, and go on as they would have" {
   three_levels((ann, lea) => {
     set_budget(lea, "crypt", 1000)
     (lasting, brief) = (grant(lea, "crypt", 5000), grant(lea, "crypt", 200, Clock.now() + 1m))
     (own, other) = (grant(lea, "vault", 50), grant(lea, "tomb", 7))
-    (wanted, unwanted) = (ask(ann, "crypt", 3), ask(ann, "crypt", 4))
+    (wanted, unwanted) = (ask(ann, "crypt", 3).int_at("id"), ask(ann, "crypt", 4).int_at("id"))
     expect hand_over(lea, "crypt", "vault") == 204
 
     expect extra_for(ann, "vault") == 5250
@@ -213,7 +190,7 @@ test "exceptions count for the new name beside its own, and go on as they would 
 test "an exception of any status is enough for a rename, but not onto a budget" {
   steps: [Str] = each([], ["approve"], ["reject"], ["approve", "revoke"])
   three_levels((ann, lea) => {
-    id = ask(ann, "crypt", 1, Clock.now() + 1m)
+    id = ask(ann, "crypt", 1, Clock.now() + 1m).int_at("id")
     for step in steps { expect decide(lea, id, step).status() == 200 }
     wait(1m)
 
@@ -243,7 +220,7 @@ test "exceptions follow further renames, and leave alone a level that takes an e
 
 test "an exception keeps the record of what was asked, and says where it counts now" {
   three_levels((ann, lea) => {
-    id = ask(ann, "crypt", 1)
+    id = ask(ann, "crypt", 1).int_at("id")
     before = ann.get("/exceptions").body
     expect not before.contains("renamed_to")
 
@@ -281,7 +258,7 @@ test "a budget and an exception from before there were renames can be moved" {
 
 test "the database refuses a move that no lead made" {
   three_levels((ann, lea) => {
-    (_, unmoved) = (ask(ann, "crypt", 1), ask(ann, "tomb", 1))
+    (_, unmoved) = (ask(ann, "crypt", 1).int_at("id"), ask(ann, "tomb", 1).int_at("id"))
     ann_id = account_id(ann)
     expect hand_over(lea, "crypt", "vault") == 204
     with db.Pool = db.new_pool(), Db = test_db.of_scene() {
@@ -350,10 +327,10 @@ test "a budget that was set too soon can be removed, so that the rename goes thr
     renamed = upload_rooms(machine, "4", ["basement"])
     set_budget(lea, "basement", 2000)
     expect_conflict(lea.post("/levels/cellar/rename", `{"to": "basement"}`), "has_budget")
-    for other in [ann, machine, admin()] { expect remove_budget(other, "basement") == 403 }
-    expect remove_budget(anonymous(), "basement") == 401
-    expect remove_budget(lea, "basement") == 204
-    expect remove_budget(lea, "basement") == 404
+    for other in [ann, machine, admin()] { expect remove_budget(other, "basement").status() == 403 }
+    expect remove_budget(anonymous(), "basement").status() == 401
+    expect remove_budget(lea, "basement").status() == 204
+    expect remove_budget(lea, "basement").status() == 404
     expect rename(lea, "cellar", "basement") == 204
     basement = ann.get("/levels/basement")
     expect basement.int_at("budget_bytes") == 1000 and basement.int_at("exception_bytes") == 6000
@@ -361,7 +338,7 @@ test "a budget that was set too soon can be removed, so that the rename goes thr
 
     // 5. The latest build needn't have the name, and its exception counts again with a new budget.
     _ = upload_rooms(machine, "5", ["porch"])
-    expect remove_budget(lea, "basement") == 204
+    expect remove_budget(lea, "basement").status() == 204
     query = "?build={renamed}"
     without = ann.get("/levels/basement{query}")
     expect without.text_at("verdict") == "no_budget" and without.int_at("exception_bytes") == 6000
@@ -516,7 +493,7 @@ test "what a level is given while its rename waits for the lead's other write go
     give(lou, had, 1)
     (_, (status, seen)) = hold_up(
       1,
-      () => lea.post("/essentials", `{"from": "room", "to": "wall", "reason": "x"}`),
+      () => mark(lea, "room", "wall"),
       () => tasks.all(
         () => hand_over(lea, "crypt", "vault"),
         () => {
@@ -536,11 +513,11 @@ test "a request that's listed under the old name while a rename is held up goes 
   writes = each(1, 2)
   three_levels((ann, lea) => {
     set_budget(lea, "crypt", 1000)
-    first = ask(ann, "crypt", 1)
+    first = ask(ann, "crypt", 1).int_at("id")
     (status, (second, seen)) = hold_up(
       writes,
       () => hand_over(lea, "crypt", "vault"),
-      () => (ask(ann, "crypt", 2), listed(ann, "crypt")),
+      () => (ask(ann, "crypt", 2).int_at("id"), listed(ann, "crypt")),
     )
 
     expect status == 204
@@ -574,10 +551,17 @@ test "a budget that's removed during its rename is gone under both names, or els
     _ = grant(lea, "crypt", 50)
     lou = hire("lou", :lead)
     (renamed, removed) = if is_rename_first {
-      hold_up(writes, () => hand_over(lea, "crypt", "vault"), () => remove_budget(lou, "crypt"))
+      hold_up(
+        writes,
+        () => hand_over(lea, "crypt", "vault"),
+        () => remove_budget(lou, "crypt").status(),
+      )
     } else {
-      (first, second) =
-        hold_up(writes, () => remove_budget(lou, "crypt"), () => hand_over(lea, "crypt", "vault"))
+      (first, second) = hold_up(
+        writes,
+        () => remove_budget(lou, "crypt").status(),
+        () => hand_over(lea, "crypt", "vault"),
+      )
       (second, first)
     }
 
@@ -595,12 +579,12 @@ test "a budget that's removed while its rename waits for the lead's other write 
     lou = hire("lou", :lead)
     (_, statuses) = hold_up(
       1,
-      () => lea.post("/essentials", `{"from": "room", "to": "wall", "reason": "x"}`),
+      () => mark(lea, "room", "wall"),
       () => tasks.all(
         () => hand_over(lea, "crypt", "vault"),
         () => {
           wait(200ms)
-          remove_budget(lou, "crypt")
+          remove_budget(lou, "crypt").status()
         },
       ),
     )
@@ -635,7 +619,7 @@ test "a decision during a rename counts for the new name" {
   (writes, step) = (each(1, 2), each("approve", "revoke"))
   three_levels((ann, lea) => {
     set_budget(lea, "crypt", 1000)
-    (approved, pending) = (grant(lea, "crypt", 1), ask(ann, "crypt", 10))
+    (approved, pending) = (grant(lea, "crypt", 1), ask(ann, "crypt", 10).int_at("id"))
     lou = hire("lou", :lead)
     statuses = hold_up(
       writes,
@@ -723,7 +707,8 @@ test "however levels are renamed, each has just what the ticket says" (seed: Int
 
         expect status == model_rename(edit levels, at, to, is_latest and not is_reused)
       } else if roll == 20 {
-        expect remove_budget(lea, places[at]) == if levels[at].budget is none { 404 } else { 204 }
+        expect remove_budget(lea, places[at]).status()
+          == if levels[at].budget is none { 404 } else { 204 }
         levels[at].budget = none
       } else if roll == 8 {
         bytes = rng.below(7000)
@@ -734,7 +719,7 @@ test "however levels are renamed, each has just what the ticket says" (seed: Int
       } else if roll < 13 or levels[at].exceptions.is_empty() {
         bytes = rng.between(1, 3000)
         end: Moment? = if rng.chance(0.5) { Clock.now() + 30s } else { none }
-        id = ask(ann, places[at], bytes, end)
+        id = ask(ann, places[at], bytes, end).int_at("id")
         levels[at].exceptions.push(ModelException { id, bytes, end, status: "pending" })
       } else {
         pick = rng.below(levels[at].exceptions.size)

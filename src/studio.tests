@@ -8,6 +8,7 @@ import server/test_db
 import ./access { Role }
 import ./database
 import ./main
+import ./requests { upload }
 
 const admin_token: Str = "the admin's token for tests"
 
@@ -52,7 +53,7 @@ pub fn hire_team() -> Team {
 pub fn with_build(build: Str, scene: fn(TestClient, TestClient)) {
   with_server(() => {
     Team { machine, ann, lea } = hire_team()
-    expect machine.post("/builds", build).status() == 201
+    _ = upload(machine, build)
     scene(ann, lea)
   })
 }
