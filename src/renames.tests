@@ -1,5 +1,4 @@
 // Renaming a level, through the server.
-import json
 import keys
 import random
 import sql
@@ -10,56 +9,29 @@ import server/test_db
 import ./database
 import ./delay { hold_up, hold_up_graph }
 import ./main
-import ./requests { ask, decide, grant, mark, remove_budget, set_budget }
-import ./studio { Team, account_id, admin, broken_rule, hire, hire_team, with_build, with_server }
+import ./requests {
+  ask, decide, exception_ids, grant, mark, remove_budget, rename, set_budget, upload,
+}
+import ./rooms { rooms, three_levels }
+import ./studio { Team, account_id, admin, broken_rule, hire, hire_team, with_server }
 
 with scenarios, Keys, keys.KeyChecks = studio.secrets()
-
-// A build whose levels are each a name and a root. A level whose root is the room totals 6,250
-// bytes, and one whose root is the wall totals 200.
-fn build_of(label: Str, levels: [(Str, Str)]) -> Text {
-  listed = levels.map(((name, root)) => "\{\"name\": {json.quote(name)}, \"roots\": [\"{root}\"]}")
-  """
-    \{"label": "{label}", "levels": [{listed.join(", ")}],
-    "assets": [
-      \{"path": "room", "bytes": 10}, \{"path": "wall", "bytes": 200},
-      \{"path": "radio", "bytes": 40}, \{"path": "song", "bytes": 6000}],
-    "references": [
-      \{"from": "room", "to": "wall"}, \{"from": "room", "to": "radio"},
-      \{"from": "radio", "to": "song"}]}
-    """
-}
-
-fn upload(machine: TestClient, label: Str, levels: [(Str, Str)]) -> Int {
-  machine.post("/builds", build_of(label, levels)).int_at("id")
-}
-
-fn rename(client: TestClient, from: Str, to: Str, query: Str = "") -> Int {
-  body = json.object().put("to", to).finish()
-  client.post("/levels/{from.percent_encode()}/rename{query}", body).status()
-}
-
-// Renames a level, though the build may still have its old name.
-fn hand_over(client: TestClient, from: Str, to: Str, query: Str = "") -> Int {
-  body = json.object().put("to", to).put("name_reused", true).finish()
-  client.post("/levels/{from.percent_encode()}/rename{query}", body).status()
-}
 
 test "a budget follows its level from name to name, as in the ticket's cases" {
   with_server(() => {
     Team { machine, ann, lea } = hire_team()
 
     // 1. Only a lead may rename.
-    first = upload(machine, "1", [("crypt", "room"), ("attic", "wall")])
+    first = upload(machine, rooms("1", ["crypt"], light: ["attic"]))
     set_budget(lea, "crypt", 1000)
     set_budget(lea, "attic", 500)
-    second = upload(machine, "2", [("vault", "room"), ("attic", "wall")])
+    second = upload(machine, rooms("2", ["vault"], light: ["attic"]))
     expect ann.get("/levels/vault").text_at("verdict") == "no_budget"
-    for other in [ann, machine, admin()] { expect rename(other, "crypt", "vault") == 403 }
-    expect rename(anonymous(), "crypt", "vault") == 401
+    for other in [ann, machine, admin()] { expect rename(other, "crypt", "vault").status() == 403 }
+    expect rename(anonymous(), "crypt", "vault").status() == 401
 
     // 2. The new name has the budget, in its verdict and its plan.
-    expect rename(lea, "crypt", "vault") == 204
+    expect rename(lea, "crypt", "vault").status() == 204
     vault = ann.get("/levels/vault")
     expect vault.int_at("budget_bytes") == 1000 and vault.int_at("over_bytes") == 5250
     expect vault.text_at("verdict") == "over_budget"
@@ -69,18 +41,18 @@ test "a budget follows its level from name to name, as in the ticket's cases" {
 
     // 3. The old name has nothing.
     expect ann.get("/levels/crypt?build={first}").text_at("verdict") == "no_budget"
-    expect rename(lea, "crypt", "vault") == 404
+    expect rename(lea, "crypt", "vault").status() == 404
 
     // 4. A refusal changes nothing.
-    expect rename(lea, "vault", "vault") == 400
-    expect rename(lea, "vault", "cave") == 404
-    expect rename(lea, "vault", "attic") == 409
+    expect rename(lea, "vault", "vault").status() == 400
+    expect rename(lea, "vault", "cave").status() == 404
+    expect rename(lea, "vault", "attic").status() == 409
     expect ann.get("/levels/vault").int_at("budget_bytes") == 1000
     expect ann.get("/levels/attic").int_at("budget_bytes") == 500
 
     // 5. It's renamed again, and a new level takes its first name.
-    _ = upload(machine, "3", [("tomb", "room"), ("attic", "wall"), ("crypt", "wall")])
-    expect rename(lea, "vault", "tomb") == 204
+    _ = upload(machine, rooms("3", ["tomb"], light: ["attic", "crypt"]))
+    expect rename(lea, "vault", "tomb").status() == 204
     expect ann.get("/levels/tomb").int_at("budget_bytes") == 1000
     expect ann.get("/levels/crypt").text_at("verdict") == "no_budget"
 
@@ -92,8 +64,8 @@ test "a budget follows its level from name to name, as in the ticket's cases" {
     expect tomb.int_at("budget_bytes") == 1000 and tomb.int_at("exception_bytes") == 0
 
     // 7. It goes back to a name that only an older build has.
-    expect rename(lea, "tomb", "vault") == 404
-    expect rename(lea, "tomb", "vault", "?build={second}") == 204
+    expect rename(lea, "tomb", "vault").status() == 404
+    expect rename(lea, "tomb", "vault", build: second).status() == 204
     expect ann.get("/levels/vault?build={second}").int_at("budget_bytes") == 1000
     expect ann.get("/levels/tomb").text_at("verdict") == "no_budget"
   })
@@ -103,23 +75,23 @@ test "the first refusal that applies is the one that's given" {
   with_server(() => {
     (machine, lea) = (hire("machine", :builder), hire("lea", :lead))
     for to in ["crypt", "", "..", "a/./b", "a\nb", "x".repeat(1001)] {
-      expect rename(lea, "crypt", to, "?build=99") == 400
+      expect rename(lea, "crypt", to, build: 99).status() == 400
     }
 
     expect lea.post("/levels/crypt/rename", "\{}").status() == 400
-    expect rename(lea, "crypt", "attic") == 404  // There's no build yet.
+    expect rename(lea, "crypt", "attic").status() == 404  // There's no build yet.
 
-    first = upload(machine, "1", [("crypt", "room"), ("attic", "wall")])
+    first = upload(machine, rooms("1", ["crypt"], light: ["attic"]))
     for level in ["crypt", "attic"] { set_budget(lea, level, 0) }
-    _ = upload(machine, "2", [])
-    expect rename(lea, "crypt", "attic") == 404
-    expect rename(lea, "crypt", "attic", "?build=99") == 404
-    expect rename(lea, "cave", "attic", "?build={first}") == 404
-    expect rename(lea, "crypt", "attic", "?build={first}") == 409
+    _ = upload(machine, rooms("2", []))
+    expect rename(lea, "crypt", "attic").status() == 404
+    expect rename(lea, "crypt", "attic", build: 99).status() == 404
+    expect rename(lea, "cave", "attic", build: first).status() == 404
+    expect rename(lea, "crypt", "attic", build: first).status() == 409
 
     // The build has both names, but the old one has nothing to take.
-    _ = upload(machine, "3", [("cave", "room"), ("vault", "room")])
-    expect rename(lea, "cave", "vault") == 404
+    _ = upload(machine, rooms("3", ["cave", "vault"]))
+    expect rename(lea, "cave", "vault").status() == 404
   })
 }
 
@@ -127,38 +99,23 @@ test "a level with any name can be renamed, even once no build has it, and lose 
   name: Text = each("/Game/Maps/rename", `a;b\c?d#e%2F+é '`, "Vault", "x".repeat(1000))
   with_server(() => {
     (machine, lea) = (hire("machine", :builder), hire("lea", :lead))
-    first = upload(machine, "1", [("crypt", "room"), (name, "room")])
+    first = upload(machine, rooms("1", ["crypt", name]))
     set_budget(lea, "crypt", 1000)
-    expect hand_over(lea, "crypt", name) == 204
+    expect rename(lea, "crypt", name, name_reused: true).status() == 204
 
     expect machine.delete("/builds/{first}").status() == 204
-    _ = upload(machine, "2", [("vault", "room")])
-    expect rename(lea, name, "vault") == 204
+    _ = upload(machine, rooms("2", ["vault"]))
+    expect rename(lea, name, "vault").status() == 204
     expect lea.get("/levels/vault").int_at("budget_bytes") == 1000
 
-    expect rename(lea, "vault", name, "?build={upload_rooms(machine, "3", [name])}") == 204
+    third = upload(machine, rooms("3", [name]))
+    expect rename(lea, "vault", name, build: third).status() == 204
     expect remove_budget(lea, name).status() == 204
   })
 }
 
-// The ids of a level's exceptions, newest first. It reads them in pages of two.
-fn listed(client: TestClient, level: Str, query: Str = "") -> List<Int> {
-  var ids = List<Int>(), after: Text = ""
-  loop {
-    page = client.get("/exceptions?level={level}&limit=2{query}{after}")
-    for at in 0..page.int_at("items.size") { ids.push(page.int_at("items.{at}.id")) }
-    if not page.contains(`"next":"`) { return ids }
-    after = "&after={page.text_at("next")}"
-  }
-}
-
 fn extra_for(client: TestClient, level: Str) -> Int {
   client.get("/levels/{level}").int_at("exception_bytes")
-}
-
-// The crypt, the vault and the tomb each total 6,250 bytes, and have no budget.
-fn three_levels(scene: fn(TestClient, TestClient)) {
-  with_build(build_of("1", [("crypt", "room"), ("vault", "room"), ("tomb", "room")]), scene)
 }
 
 test "exceptions count for the new name beside its own, and go on as they would have" {
@@ -167,15 +124,15 @@ test "exceptions count for the new name beside its own, and go on as they would 
     (lasting, brief) = (grant(lea, "crypt", 5000), grant(lea, "crypt", 200, Clock.now() + 1m))
     (own, other) = (grant(lea, "vault", 50), grant(lea, "tomb", 7))
     (wanted, unwanted) = (ask(ann, "crypt", 3).int_at("id"), ask(ann, "crypt", 4).int_at("id"))
-    expect hand_over(lea, "crypt", "vault") == 204
+    expect rename(lea, "crypt", "vault", name_reused: true).status() == 204
 
     expect extra_for(ann, "vault") == 5250
     expect ann.get("/levels/vault").text_at("verdict") == "within_exceptions"
     expect ann.post("/levels/vault/plan", "\{}").int_at("target_bytes") == 6250
-    expect listed(ann, "vault") == [unwanted, wanted, own, brief, lasting]
-    expect listed(ann, "vault", "&status=pending") == [unwanted, wanted]
-    expect listed(ann, "crypt").is_empty() and extra_for(ann, "crypt") == 0
-    expect listed(ann, "tomb") == [other] and extra_for(ann, "tomb") == 7
+    expect exception_ids(ann, "vault") == [unwanted, wanted, own, brief, lasting]
+    expect exception_ids(ann, "vault", status: "pending") == [unwanted, wanted]
+    expect exception_ids(ann, "crypt").is_empty() and extra_for(ann, "crypt") == 0
+    expect exception_ids(ann, "tomb") == [other] and extra_for(ann, "tomb") == 7
 
     expect decide(lea, wanted, "approve").status() == 200
     expect decide(lea, unwanted, "reject").status() == 200
@@ -195,10 +152,10 @@ test "an exception of any status is enough for a rename, but not onto a budget" 
     wait(1m)
 
     set_budget(lea, "tomb", 0)
-    expect hand_over(lea, "crypt", "tomb") == 409
-    expect hand_over(lea, "crypt", "vault") == 204
-    expect hand_over(lea, "crypt", "vault") == 404
-    expect listed(ann, "vault") == [id]
+    expect rename(lea, "crypt", "tomb", name_reused: true).status() == 409
+    expect rename(lea, "crypt", "vault", name_reused: true).status() == 204
+    expect rename(lea, "crypt", "vault", name_reused: true).status() == 404
+    expect exception_ids(ann, "vault") == [id]
     expect ann.get("/levels/vault").text_at("verdict") == "no_budget"
   })
 }
@@ -206,15 +163,16 @@ test "an exception of any status is enough for a rename, but not onto a budget" 
 test "exceptions follow further renames, and leave alone a level that takes an earlier name" {
   three_levels((ann, lea) => {
     first = grant(lea, "crypt", 1)
-    expect hand_over(lea, "crypt", "vault") == 204
+    expect rename(lea, "crypt", "vault", name_reused: true).status() == 204
     (second, newcomer) = (grant(lea, "vault", 10), grant(lea, "crypt", 100))
-    expect hand_over(lea, "vault", "tomb") == 204
+    expect rename(lea, "vault", "tomb", name_reused: true).status() == 204
     expect ["crypt", "vault", "tomb"].map(level => extra_for(ann, level)) == [100, 0, 11]
 
-    expect hand_over(lea, "crypt", "vault") == 204
-    expect hand_over(lea, "tomb", "crypt") == 204
+    expect rename(lea, "crypt", "vault", name_reused: true).status() == 204
+    expect rename(lea, "tomb", "crypt", name_reused: true).status() == 204
     expect ["crypt", "vault", "tomb"].map(level => extra_for(ann, level)) == [11, 100, 0]
-    expect listed(ann, "crypt") == [second, first] and listed(ann, "vault") == [newcomer]
+    expect exception_ids(ann, "crypt") == [second, first]
+      and exception_ids(ann, "vault") == [newcomer]
   })
 }
 
@@ -224,12 +182,12 @@ test "an exception keeps the record of what was asked, and says where it counts 
     before = ann.get("/exceptions").body
     expect not before.contains("renamed_to")
 
-    expect hand_over(lea, "crypt", "vault") == 204
+    expect rename(lea, "crypt", "vault", name_reused: true).status() == 204
     expect ann.get("/exceptions").body == before.replace("null}", `null,"renamed_to":"vault"}`)
-    expect hand_over(lea, "vault", "crypt") == 204
+    expect rename(lea, "vault", "crypt", name_reused: true).status() == 204
     expect ann.get("/exceptions").body == before
 
-    expect hand_over(lea, "crypt", "tomb") == 204
+    expect rename(lea, "crypt", "tomb", name_reused: true).status() == 204
     approval = decide(lea, id, "approve")
     expect approval.text_at("level") == "crypt" and approval.text_at("renamed_to") == "tomb"
   })
@@ -249,9 +207,9 @@ test "a budget and an exception from before there were renames can be moved" {
   ]
   test_db.run(main.main, database.Migrations.steps[..23], inserts: older, () => {
     lea = hire("lea", :lead)
-    _ = upload(hire("machine", :builder), "1", [("crypt", "room"), ("vault", "room")])
+    _ = upload(hire("machine", :builder), rooms("1", ["crypt", "vault"]))
     expect extra_for(lea, "crypt") == 50
-    expect hand_over(lea, "crypt", "vault") == 204
+    expect rename(lea, "crypt", "vault", name_reused: true).status() == 204
     expect lea.post("/levels/vault/plan", "\{}").int_at("target_bytes") == 1050
   })
 }
@@ -260,7 +218,7 @@ test "the database refuses a move that no lead made" {
   three_levels((ann, lea) => {
     (_, unmoved) = (ask(ann, "crypt", 1).int_at("id"), ask(ann, "tomb", 1).int_at("id"))
     ann_id = account_id(ann)
-    expect hand_over(lea, "crypt", "vault") == 204
+    expect rename(lea, "crypt", "vault", name_reused: true).status() == 204
     with db.Pool = db.new_pool(), Db = test_db.of_scene() {
       expect broken_rule(
         () => db.execute("insert into exception_move values ({unmoved}, 'vault', {ann_id})")
@@ -277,11 +235,6 @@ test "the database refuses a move that no lead made" {
 
 // ## Slips
 
-// Uploads a build in which each of these levels totals 6,250 bytes.
-fn upload_rooms(machine: TestClient, label: Str, names: [Str]) -> Int {
-  upload(machine, label, names.map(name => (name, "room")))
-}
-
 fn expect_conflict(reply: Reply, code: Str) {
   expect reply.status() == 409 and reply.text_at("code") == code
 }
@@ -289,28 +242,27 @@ fn expect_conflict(reply: Reply, code: Str) {
 test "a level that's still in the build isn't renamed unless the lead says that it's a new one" {
   with_server(() => {
     (machine, lea) = (hire("machine", :builder), hire("lea", :lead))
-    path = "/levels/hall/rename"
 
     // 1. The slip is refused, and changes nothing.
-    _ = upload_rooms(machine, "1", ["hall", "yard"])
+    _ = upload(machine, rooms("1", ["hall", "yard"]))
     set_budget(lea, "hall", 1000)
     _ = grant(lea, "yard", 6000)
-    expect_conflict(lea.post(path, `{"to": "yard"}`), "still_in_build")
-    expect_conflict(lea.post(path, `{"to": "yard", "name_reused": false}`), "still_in_build")
-    expect lea.post(path, `{"to": "yard", "name_reused": "yes"}`).status() == 400
+    expect_conflict(rename(lea, "hall", "yard"), "still_in_build")
+    expect_conflict(rename(lea, "hall", "yard", name_reused: false), "still_in_build")
+    expect lea.post("/levels/hall/rename", `{"to": "yard", "name_reused": "yes"}`).status() == 400
     (hall, yard) = (lea.get("/levels/hall"), lea.get("/levels/yard"))
     expect hall.int_at("over_bytes") == 5250 and hall.text_at("verdict") == "over_budget"
     expect yard.int_at("exception_bytes") == 6000 and yard.text_at("verdict") == "no_budget"
 
     // 2. An older refusal comes first, and isn't lifted.
     set_budget(lea, "yard", 500)
-    expect_conflict(lea.post(path, `{"to": "yard"}`), "has_budget")
-    expect_conflict(lea.post(path, `{"to": "yard", "name_reused": true}`), "has_budget")
+    expect_conflict(rename(lea, "hall", "yard"), "has_budget")
+    expect_conflict(rename(lea, "hall", "yard", name_reused: true), "has_budget")
 
     // 3. A new level really has taken the old name.
-    _ = upload_rooms(machine, "2", ["foyer", "hall"])
-    expect_conflict(lea.post(path, `{"to": "foyer"}`), "still_in_build")
-    expect lea.post(path, `{"to": "foyer", "name_reused": true}`).status() == 204
+    _ = upload(machine, rooms("2", ["foyer", "hall"]))
+    expect_conflict(rename(lea, "hall", "foyer"), "still_in_build")
+    expect rename(lea, "hall", "foyer", name_reused: true).status() == 204
     expect lea.get("/levels/foyer").int_at("budget_bytes") == 1000
     expect lea.get("/levels/hall").text_at("verdict") == "no_budget"
   })
@@ -321,29 +273,29 @@ test "a budget that was set too soon can be removed, so that the rename goes thr
     Team { machine, ann, lea } = hire_team()
 
     // 4. The new name is given a budget before the rename.
-    _ = upload_rooms(machine, "3", ["cellar"])
+    _ = upload(machine, rooms("3", ["cellar"]))
     set_budget(lea, "cellar", 1000)
     id = grant(lea, "cellar", 6000)
-    renamed = upload_rooms(machine, "4", ["basement"])
+    renamed = upload(machine, rooms("4", ["basement"]))
     set_budget(lea, "basement", 2000)
-    expect_conflict(lea.post("/levels/cellar/rename", `{"to": "basement"}`), "has_budget")
+    expect_conflict(rename(lea, "cellar", "basement"), "has_budget")
     for other in [ann, machine, admin()] { expect remove_budget(other, "basement").status() == 403 }
     expect remove_budget(anonymous(), "basement").status() == 401
     expect remove_budget(lea, "basement").status() == 204
     expect remove_budget(lea, "basement").status() == 404
-    expect rename(lea, "cellar", "basement") == 204
+    expect rename(lea, "cellar", "basement").status() == 204
     basement = ann.get("/levels/basement")
     expect basement.int_at("budget_bytes") == 1000 and basement.int_at("exception_bytes") == 6000
     expect basement.text_at("verdict") == "within_exceptions"
 
     // 5. The latest build needn't have the name, and its exception counts again with a new budget.
-    _ = upload_rooms(machine, "5", ["porch"])
+    _ = upload(machine, rooms("5", ["porch"]))
     expect remove_budget(lea, "basement").status() == 204
     query = "?build={renamed}"
     without = ann.get("/levels/basement{query}")
     expect without.text_at("verdict") == "no_budget" and without.int_at("exception_bytes") == 6000
     expect ann.post("/levels/basement/plan{query}", "\{}").status() == 400
-    expect listed(ann, "basement", "&status=approved") == [id]
+    expect exception_ids(ann, "basement", status: "approved") == [id]
     expect lea.put("/levels/basement/budget{query}", `{"bytes": 250}`).status() == 204
     again = ann.get("/levels/basement{query}")
     expect again.int_at("over_bytes") == 0 and again.text_at("verdict") == "within_exceptions"
@@ -358,16 +310,15 @@ test "no plain rename takes anything from a level that its build has" (seed: Int
     for round in 0..6 {
       first = rng.below(3)
       names = List.filled_by(rng.between(1, 3), at => places[(first + at) % 3])
-      builds.push((upload_rooms(machine, "{round}", names), names))
+      builds.push((upload(machine, rooms("{round}", names)), names))
       if rng.chance(0.3) { set_budget(lea, names[0], round) } else { _ = grant(lea, names[0], 1) }
 
       for _ in 0..3 {
         at = rng.below(builds.size)
         (build, levels) = builds[at]
-        query: Text = if at == round { "" } else { "?build={build}" }
         (from, to) = (places[rng.below(3)], levels[rng.below(levels.size)])
         before = levels.map(level => holdings(lea, build, level))
-        _ = rename(lea, from, to, query)
+        _ = rename(lea, from, to, build: if at == round { none } else { build })
         for index, (budget, ids) in before {
           (budget_now, ids_now) = holdings(lea, build, levels[index])
           expect (budget == "null" or budget_now == budget) and ids.all(id => ids_now.has(id))
@@ -379,7 +330,10 @@ test "no plain rename takes anything from a level that its build has" (seed: Int
 
 // A level's budget, as JSON, and the ids of its exceptions.
 fn holdings(client: TestClient, build: Int, level: Str) -> (Text, List<Int>) {
-  (client.get("/levels/{level}?build={build}").json_at("budget_bytes"), listed(client, level))
+  (
+    client.get("/levels/{level}?build={build}").json_at("budget_bytes"),
+    exception_ids(client, level),
+  )
 }
 
 // ## At the same time
@@ -405,8 +359,8 @@ test "no answer shows a rename half done" {
     id = grant(lea, "crypt", 50)
     (status, seen) = hold_up(
       writes,
-      () => hand_over(lea, "crypt", "vault"),
-      () => (allowances(ann), listed(ann, "crypt"), listed(ann, "vault")),
+      () => rename(lea, "crypt", "vault", name_reused: true).status(),
+      () => (allowances(ann), exception_ids(ann, "crypt"), exception_ids(ann, "vault")),
     )
 
     expect status == 204
@@ -421,7 +375,7 @@ test "a plan that a rename overtakes has the budget and the exceptions of one mo
     _ = grant(lea, "crypt", 50)
     (plan, status) = hold_up_graph(
       () => ann.post("/levels/crypt/plan", "\{}"),
-      () => hand_over(lea, "crypt", "vault"),
+      () => rename(lea, "crypt", "vault", name_reused: true).status(),
     )
     expect status == 204 and plan.int_at("target_bytes") == 1050
   })
@@ -433,8 +387,11 @@ test "of two renames of one level at once, one takes everything and the other no
     if has_budget { set_budget(lea, "crypt", 1000) }
     _ = grant(lea, "crypt", 50)
     lou = hire("lou", :lead)
-    statuses =
-      hold_up(writes, () => hand_over(lea, "crypt", "vault"), () => hand_over(lou, "crypt", "tomb"))
+    statuses = hold_up(
+      writes,
+      () => rename(lea, "crypt", "vault", name_reused: true).status(),
+      () => rename(lou, "crypt", "tomb", name_reused: true).status(),
+    )
 
     all: (Text, Int) = (if has_budget { "1000" } else { "none" }, 50)
     nothing: (Text, Int) = ("none", 0)
@@ -453,8 +410,11 @@ test "of two renames to one name at once, the second is refused and keeps what i
     }
 
     lou = hire("lou", :lead)
-    statuses =
-      hold_up(writes, () => hand_over(lea, "crypt", "vault"), () => hand_over(lou, "tomb", "vault"))
+    statuses = hold_up(
+      writes,
+      () => rename(lea, "crypt", "vault", name_reused: true).status(),
+      () => rename(lou, "tomb", "vault", name_reused: true).status(),
+    )
 
     expect statuses == (204, 409)
     expect allowances(ann) == [("none", 0), ("2000", 2), ("1000", 1)]
@@ -472,7 +432,7 @@ test "what a level is seen to be given while its rename is held up goes along to
     give(lou, had, 1)
     (status, seen) = hold_up(
       writes,
-      () => hand_over(lea, "crypt", "vault"),
+      () => rename(lea, "crypt", "vault", name_reused: true).status(),
       () => {
         give(lou, gets, 10)
         allowances(ann)
@@ -495,7 +455,7 @@ test "what a level is given while its rename waits for the lead's other write go
       1,
       () => mark(lea, "room", "wall"),
       () => tasks.all(
-        () => hand_over(lea, "crypt", "vault"),
+        () => rename(lea, "crypt", "vault", name_reused: true).status(),
         () => {
           wait(200ms)
           give(lou, gets, 10)
@@ -516,12 +476,12 @@ test "a request that's listed under the old name while a rename is held up goes 
     first = ask(ann, "crypt", 1).int_at("id")
     (status, (second, seen)) = hold_up(
       writes,
-      () => hand_over(lea, "crypt", "vault"),
-      () => (ask(ann, "crypt", 2).int_at("id"), listed(ann, "crypt")),
+      () => rename(lea, "crypt", "vault", name_reused: true).status(),
+      () => (ask(ann, "crypt", 2).int_at("id"), exception_ids(ann, "crypt")),
     )
 
     expect status == 204
-    expect listed(ann, "vault") == if seen == [second] { [first] } else { [second, first] }
+    expect exception_ids(ann, "vault") == if seen == [second] { [first] } else { [second, first] }
   })
 }
 
@@ -532,7 +492,7 @@ test "a rename doesn't go onto a budget that the new name is seen to get meanwhi
     lou = hire("lou", :lead)
     (status, seen) = hold_up(
       writes,
-      () => hand_over(lea, "crypt", "vault"),
+      () => rename(lea, "crypt", "vault", name_reused: true).status(),
       () => {
         set_budget(lou, "vault", 7)
         allowances(ann)
@@ -553,14 +513,14 @@ test "a budget that's removed during its rename is gone under both names, or els
     (renamed, removed) = if is_rename_first {
       hold_up(
         writes,
-        () => hand_over(lea, "crypt", "vault"),
+        () => rename(lea, "crypt", "vault", name_reused: true).status(),
         () => remove_budget(lou, "crypt").status(),
       )
     } else {
       (first, second) = hold_up(
         writes,
         () => remove_budget(lou, "crypt").status(),
-        () => hand_over(lea, "crypt", "vault"),
+        () => rename(lea, "crypt", "vault", name_reused: true).status(),
       )
       (second, first)
     }
@@ -581,7 +541,7 @@ test "a budget that's removed while its rename waits for the lead's other write 
       1,
       () => mark(lea, "room", "wall"),
       () => tasks.all(
-        () => hand_over(lea, "crypt", "vault"),
+        () => rename(lea, "crypt", "vault", name_reused: true).status(),
         () => {
           wait(200ms)
           remove_budget(lou, "crypt").status()
@@ -598,12 +558,12 @@ test "a budget that's removed while its rename waits for the lead's other write 
 test "renames of different levels at once all go through, as do requests beside them" {
   with_server(() => {
     names = List.filled_by(16, at => "level{at}")
-    _ = upload(hire("machine", :builder), "1", names.map(name => (name, "room")))
+    _ = upload(hire("machine", :builder), rooms("1", names.map(name => name[..])))
     leads = List.filled_by(16, at => hire("lead{at}", :lead))
     for at in 0..8 { _ = grant(leads[at], names[at], at + 1) }
     _ = tasks.map_index(16, at => {
       if at < 8 {
-        expect hand_over(leads[at], names[at], names[at + 8]) == 204
+        expect rename(leads[at], names[at], names[at + 8], name_reused: true).status() == 204
       } else {
         _ = grant(leads[at], names[at], 100)
       }
@@ -623,7 +583,7 @@ test "a decision during a rename counts for the new name" {
     lou = hire("lou", :lead)
     statuses = hold_up(
       writes,
-      () => hand_over(lea, "crypt", "vault"),
+      () => rename(lea, "crypt", "vault", name_reused: true).status(),
       () => decide(lou, if step == "approve" { pending } else { approved }, step).status(),
     )
 
@@ -640,15 +600,14 @@ test "a rename is whole or absent after a fault, and a retry doesn't rename twic
     _ = grant(lea, "crypt", 50)
     (before, after) = (allowances(ann), allowances(ann).reversed())
     retrying = lea.with_header("idempotency-key", "k")
-    body = `{"to":"vault","name_reused":true}`
-    reply = simulate(() => retrying.post("/levels/crypt/rename", body))
+    reply = simulate(() => rename(retrying, "crypt", "vault", name_reused: true))
     kill()
     start([])
     wait(30s)
     is_confirmed = reply.end == :status(204)
     expect allowances(ann) == after or (not is_confirmed and allowances(ann) == before)
 
-    expect hand_over(retrying, "crypt", "vault") == 204
+    expect rename(retrying, "crypt", "vault", name_reused: true).status() == 204
     expect allowances(ann) == after
   })
 }
@@ -692,19 +651,15 @@ test "however levels are renamed, each has just what the ticket says" (seed: Int
 
     // Each name also has an older build to itself.
     machine = hire("second machine", :builder)
-    alone = places.map(place => upload_rooms(machine, place, [place]))
-    _ = upload_rooms(machine, "latest", places)
+    alone = places.map(place => upload(machine, rooms(place, [place])))
+    _ = upload(machine, rooms("latest", places))
     for _ in 0..25 {
       (at, roll) = (rng.below(3), rng.below(21))
       if roll < 8 {
         (to, is_latest, is_reused) = (rng.below(3), rng.chance(0.5), rng.chance(0.5))
-        query: Text = if is_latest { "" } else { "?build={alone[to]}" }
-        status = if is_reused {
-          hand_over(lea, places[at], places[to], query)
-        } else {
-          rename(lea, places[at], places[to], query)
-        }
-
+        build: Int? = if is_latest { none } else { alone[to] }
+        name_reused: Bool? = if is_reused { true } else { none }
+        status = rename(lea, places[at], places[to], name_reused, build).status()
         expect status == model_rename(edit levels, at, to, is_latest and not is_reused)
       } else if roll == 20 {
         expect remove_budget(lea, places[at]).status()
@@ -744,16 +699,17 @@ test "however levels are renamed, each has just what the ticket says" (seed: Int
     }
 
     for at, level in levels {
-      expect listed(ann, places[at]) == level.exceptions.map(one => one.id).sorted().reversed()
+      expect exception_ids(ann, places[at])
+        == level.exceptions.map(one => one.id).sorted().reversed()
     }
 
     // Whatever has been done, nothing is stranded. A lead can still bring it all to one name.
     for from in ["crypt", "tomb"] {
       _ = remove_budget(lea, "vault")
-      _ = rename(lea, from, "vault", "?build={alone[2]}")
+      _ = rename(lea, from, "vault", build: alone[2])
     }
 
     all = levels.flat_map(level => level.exceptions.map(one => one.id))
-    expect listed(ann, "vault") == all.sorted().reversed()
+    expect exception_ids(ann, "vault") == all.sorted().reversed()
   })
 }

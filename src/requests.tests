@@ -1,6 +1,6 @@
 // The requests that scenes send again and again, written from README.md. One that returns its reply
 // leaves that to the test, and the others expect to succeed.
-import json
+import json { Json }
 import server/scenarios { Reply, TestClient }
 
 // A query that picks this build, or the latest if it's none.
@@ -44,4 +44,30 @@ pub fn grant(lead: TestClient, level: Str, extra_bytes: Int, expires_at: Moment?
   id = ask(lead, level, extra_bytes, expires_at).int_at("id")
   expect decide(lead, id, "approve").status() == 200
   id
+}
+
+// The ids of a level's exceptions, newest first. It reads them in pages of two.
+pub fn exception_ids(client: TestClient, level: Str, status: Str? = none) -> List<Int> {
+  filter: Text = if status is some(wanted) { "&status={wanted}" } else { "" }
+  var ids = List<Int>(), after: Text = ""
+  loop {
+    page = client.get("/exceptions?level={level}&limit=2{filter}{after}")
+    for at in 0..page.int_at("items.size") { ids.push(page.int_at("items.{at}.id")) }
+    if not page.contains(`"next":"`) { return ids }
+    after = "&after={page.text_at("next")}"
+  }
+}
+
+data SentRename is Json { to: Text, name_reused: Bool? }
+
+// If `name_reused` is none, it's left out of the body.
+pub fn rename(
+  client: TestClient,
+  from: Str,
+  to: Str,
+  name_reused: Bool? = none,
+  build: Int? = none,
+) -> Reply {
+  body = json.encode(SentRename { to, name_reused })
+  client.post("/levels/{from.percent_encode()}/rename{in_build(build)}", body)
 }
