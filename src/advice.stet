@@ -5,11 +5,11 @@ import server/db { Tx }
 import server/http { SignedIn }
 import server/verbs { Verbs }
 import ./access { User }
+import ./budgets
 import ./builds { WhichBuild }
 import ./cuts { Preview, Suggestions }
 import ./essentials
 import ./inspection { inspect, inspect_with }
-import ./levels
 import ./names { AssetPath, Link }
 import ./planning { Goal, Plan }
 import ./standing { BudgetBytes }
@@ -68,7 +68,7 @@ data WantedPlan is Json {
 
 fn WantedPlan.target(self, edit tx: Tx, name: Str, which: WhichBuild) -> Int {
   if @target_bytes is some(bytes) { return bytes }
-  if levels.standing_of(edit tx, name, which).allowed_bytes() is some(bytes) { return bytes }
+  if budgets.standing_of(edit tx, name, which).allowed_bytes() is some(bytes) { return bytes }
   fail error.with_field(error.bad_request("is needed if the level has no budget"), "target_bytes")
 }
 

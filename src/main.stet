@@ -12,6 +12,7 @@ import server/http
 import ./access { Role, User }
 import ./accounts
 import ./advice
+import ./budgets
 import ./builds
 import ./contents
 import ./database
@@ -19,7 +20,7 @@ import ./essentials
 import ./exceptions
 import ./health
 import ./inspection
-import ./levels
+import ./renames
 import ./uploading
 
 fn add_routes(edit router: http.Router<User>, opened: db.Database, for_uploads: db.Database) {
@@ -28,7 +29,8 @@ fn add_routes(edit router: http.Router<User>, opened: db.Database, for_uploads: 
   accounts.add_routes(edit router)
   builds.add_routes(edit router)
   uploading.add_routes(edit router, for_uploads)
-  levels.add_routes(edit router)
+  budgets.add_routes(edit router)
+  renames.add_routes(edit router)
   contents.add_routes(edit router)
   advice.add_routes(edit router)
   essentials.add_routes(edit router)

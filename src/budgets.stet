@@ -1,6 +1,5 @@
 // How much each level of a build loads, and whether that's within its budget. A budget goes by the
 // level's name, so it holds in every build.
-import error
 import format { Flat }
 import json { Json }
 import sql { Row }
@@ -10,7 +9,6 @@ import server/verbs { Verbs }
 import ./access { Lead, Levels, User }
 import ./builds { WhichBuild }
 import ./exceptions
-import ./names { LevelName }
 import ./rename_lock
 import ./standing { BudgetBytes, Standing, judge }
 
@@ -19,7 +17,6 @@ pub fn add_routes(edit router: http.Router<User>) {
   router.query("GET /levels/:name*", show_level)
   router.change("PUT /levels/:name*/budget", set_budget)
   router.change("DELETE /levels/:name*/budget", remove_budget)
-  router.change("POST /levels/:name*/rename", rename)
 }
 
 data LevelRow is Row { name: Text, total_bytes: Int, budget_bytes: BudgetBytes? }
@@ -87,35 +84,11 @@ fn remove_budget(lead: Lead, edit tx: Tx, name: http.WithSlashes) {
   tx.must_change("delete from {access.budgets_to_remove(lead)} where level = {name.text}")
 }
 
-fn has_budget(edit tx: Tx, level: Str) -> Bool {
+pub fn has_budget(edit tx: Tx, level: Str) -> Bool {
   tx.one<Text>("select level from {access.budgets()} where level = {level}") is not none
 }
 
-data NewName is Json {
-  to: LevelName,
-  name_reused: Bool = false,  // If the build has a level of the old name, that's a new level.
-}
-
-fn rename(lead: Lead, edit tx: Tx, name: http.WithSlashes, which: WhichBuild, new: NewName) {
-  (from, to) = (name.text, new.to)
-  if to == from {
-    fail error.with_field(error.bad_request("must be another name"), "to")
-  }
-
-  rename_lock.hold_alone(edit tx)
-  which.require_level(edit tx, to)
-  if not has_budget(edit tx, from) and not exceptions.any_for(edit tx, from) {
-    fail error.not_found("That level has neither a budget nor an exception.")
-  }
-
-  if has_budget(edit tx, to) {
-    fail error.conflict("The new name already has a budget.", code: "has_budget")
-  }
-
-  if not new.name_reused and which.has_level(edit tx, from) {
-    fail error.conflict("The build still has a level of the old name.", code: "still_in_build")
-  }
-
+// Gives one level's budget, if it has one, to another that has none.
+pub fn move(lead: Lead, edit tx: Tx, from: Str, to: Str) {
   tx.execute("update {access.budgets_to_set(lead)} set level = {to} where level = {from}")
-  exceptions.move_all(lead, edit tx, from, to)
 }
