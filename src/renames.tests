@@ -12,7 +12,7 @@ import ./main
 import ./requests {
   ask, decide, exception_ids, grant, mark, remove_budget, rename, set_budget, upload,
 }
-import ./rooms { rooms, three_levels }
+import ./rooms { Allowance, Allowances, allowance, allowances, rooms, three_levels }
 import ./studio { Team, account_id, admin, broken_rule, hire, hire_team, with_server }
 
 with scenarios, Keys, keys.KeyChecks = studio.secrets()
@@ -114,10 +114,6 @@ test "a level with any name can be renamed, even once no build has it, and lose 
   })
 }
 
-fn extra_for(client: TestClient, level: Str) -> Int {
-  client.get("/levels/{level}").int_at("exception_bytes")
-}
-
 test "exceptions count for the new name beside its own, and go on as they would have" {
   three_levels((ann, lea) => {
     set_budget(lea, "crypt", 1000)
@@ -126,21 +122,21 @@ test "exceptions count for the new name beside its own, and go on as they would 
     (wanted, unwanted) = (ask(ann, "crypt", 3).int_at("id"), ask(ann, "crypt", 4).int_at("id"))
     expect rename(lea, "crypt", "vault", name_reused: true).status() == 204
 
-    expect extra_for(ann, "vault") == 5250
+    expect allowance(ann, "vault").extra_bytes == 5250
     expect ann.get("/levels/vault").text_at("verdict") == "within_exceptions"
     expect ann.post("/levels/vault/plan", "\{}").int_at("target_bytes") == 6250
     expect exception_ids(ann, "vault") == [unwanted, wanted, own, brief, lasting]
     expect exception_ids(ann, "vault", status: "pending") == [unwanted, wanted]
-    expect exception_ids(ann, "crypt").is_empty() and extra_for(ann, "crypt") == 0
-    expect exception_ids(ann, "tomb") == [other] and extra_for(ann, "tomb") == 7
+    expect exception_ids(ann, "crypt").is_empty() and allowance(ann, "crypt").extra_bytes == 0
+    expect exception_ids(ann, "tomb") == [other] and allowance(ann, "tomb").extra_bytes == 7
 
     expect decide(lea, wanted, "approve").status() == 200
     expect decide(lea, unwanted, "reject").status() == 200
-    expect extra_for(ann, "vault") == 5253
+    expect allowance(ann, "vault").extra_bytes == 5253
     expect decide(lea, lasting, "revoke").status() == 200
-    expect extra_for(ann, "vault") == 253
+    expect allowance(ann, "vault").extra_bytes == 253
     wait(1m)
-    expect extra_for(ann, "vault") == 53 and extra_for(ann, "crypt") == 0
+    expect allowance(ann, "vault").extra_bytes == 53 and allowance(ann, "crypt").extra_bytes == 0
   })
 }
 
@@ -166,11 +162,13 @@ test "exceptions follow further renames, and leave alone a level that takes an e
     expect rename(lea, "crypt", "vault", name_reused: true).status() == 204
     (second, newcomer) = (grant(lea, "vault", 10), grant(lea, "crypt", 100))
     expect rename(lea, "vault", "tomb", name_reused: true).status() == 204
-    expect ["crypt", "vault", "tomb"].map(level => extra_for(ann, level)) == [100, 0, 11]
+    expect ["crypt", "vault", "tomb"].map(level => allowance(ann, level).extra_bytes)
+      == [100, 0, 11]
 
     expect rename(lea, "crypt", "vault", name_reused: true).status() == 204
     expect rename(lea, "tomb", "crypt", name_reused: true).status() == 204
-    expect ["crypt", "vault", "tomb"].map(level => extra_for(ann, level)) == [11, 100, 0]
+    expect ["crypt", "vault", "tomb"].map(level => allowance(ann, level).extra_bytes)
+      == [11, 100, 0]
     expect exception_ids(ann, "crypt") == [second, first]
       and exception_ids(ann, "vault") == [newcomer]
   })
@@ -208,7 +206,7 @@ test "a budget and an exception from before there were renames can be moved" {
   test_db.run(main.main, database.Migrations.steps[..23], inserts: older, () => {
     lea = hire("lea", :lead)
     _ = upload(hire("machine", :builder), rooms("1", ["crypt", "vault"]))
-    expect extra_for(lea, "crypt") == 50
+    expect allowance(lea, "crypt").extra_bytes == 50
     expect rename(lea, "crypt", "vault", name_reused: true).status() == 204
     expect lea.post("/levels/vault/plan", "\{}").int_at("target_bytes") == 1050
   })
@@ -317,39 +315,25 @@ test "no plain rename takes anything from a level that its build has" (seed: Int
         at = rng.below(builds.size)
         (build, levels) = builds[at]
         (from, to) = (places[rng.below(3)], levels[rng.below(levels.size)])
-        before = levels.map(level => holdings(lea, build, level))
+        before =
+          levels.map(level => (level, allowance(lea, level, build), exception_ids(lea, level)))
         _ = rename(lea, from, to, build: if at == round { none } else { build })
-        for index, (budget, ids) in before {
-          (budget_now, ids_now) = holdings(lea, build, levels[index])
-          expect (budget == "null" or budget_now == budget) and ids.all(id => ids_now.has(id))
+        for (level, had, ids) in before {
+          (has, ids_now) = (allowance(lea, level, build), exception_ids(lea, level))
+          expect had.budget is none or has.budget == had.budget
+          expect ids.all(id => ids_now.has(id))
         }
       }
     }
   })
 }
 
-// A level's budget, as JSON, and the ids of its exceptions.
-fn holdings(client: TestClient, build: Int, level: Str) -> (Text, List<Int>) {
-  (
-    client.get("/levels/{level}?build={build}").json_at("budget_bytes"),
-    exception_ids(client, level),
-  )
-}
-
 // ## At the same time
 
-// Each level's budget and its exceptions' bytes, in the order crypt, tomb, vault.
-fn allowances(client: TestClient) -> List<(Text, Int)> {
-  levels = client.get("/levels")
-  List.filled_by(3, at => {
-    budget = if levels.text_at("items.{at}.verdict") == "no_budget" {
-      "none"
-    } else {
-      levels.json_at("items.{at}.budget_bytes")
-    }
-
-    (budget, levels.int_at("items.{at}.exception_bytes"))
-  })
+// What these should be once the crypt has become the vault, which had nothing.
+fn after_rename(before: Allowances) -> Allowances {
+  expect before.vault == Allowance {}
+  Allowances { tomb: before.tomb, vault: before.crypt }
 }
 
 test "no answer shows a rename half done" {
@@ -364,8 +348,9 @@ test "no answer shows a rename half done" {
     )
 
     expect status == 204
-    expect seen == ([("1000", 50), ("none", 0), ("none", 0)], [id], [])
-    expect allowances(ann) == [("none", 0), ("none", 0), ("1000", 50)]
+    all = Allowance { budget: 1000, extra_bytes: 50 }
+    expect seen == (Allowances { crypt: all }, [id], [])
+    expect allowances(ann) == Allowances { vault: all }
   })
 }
 
@@ -393,11 +378,10 @@ test "of two renames of one level at once, one takes everything and the other no
       () => rename(lou, "crypt", "tomb", name_reused: true).status(),
     )
 
-    all: (Text, Int) = (if has_budget { "1000" } else { "none" }, 50)
-    nothing: (Text, Int) = ("none", 0)
+    all = Allowance { budget: if has_budget { 1000 } else { none }, extra_bytes: 50 }
     expect statuses == (204, 404) or statuses == (404, 204)
     expect allowances(ann)
-      == if statuses == (204, 404) { [nothing, nothing, all] } else { [nothing, all, nothing] }
+      == if statuses == (204, 404) { Allowances { vault: all } } else { Allowances { tomb: all } }
   })
 }
 
@@ -417,7 +401,10 @@ test "of two renames to one name at once, the second is refused and keeps what i
     )
 
     expect statuses == (204, 409)
-    expect allowances(ann) == [("none", 0), ("2000", 2), ("1000", 1)]
+    expect allowances(ann) == Allowances {
+      tomb: Allowance { budget: 2000, extra_bytes: 2 },
+      vault: Allowance { budget: 1000, extra_bytes: 1 },
+    }
   })
 }
 
@@ -441,8 +428,8 @@ test "what a level is seen to be given while its rename is held up goes along to
 
     // If the gift had to wait for the rename, then it's the crypt's, which starts afresh.
     expect status == 204
-    is_renamed = seen[2] != ("none", 0)
-    expect allowances(ann) == if is_renamed { seen } else { seen.reversed() }
+    is_renamed = seen.vault != Allowance {}
+    expect allowances(ann) == if is_renamed { seen } else { after_rename(seen) }
   })
 }
 
@@ -464,8 +451,8 @@ test "what a level is given while its rename waits for the lead's other write go
       ),
     )
 
-    expect status == 204 and seen[2] == ("none", 0)
-    expect allowances(ann) == seen.reversed()
+    expect status == 204 and seen.vault == Allowance {}
+    expect allowances(ann) == after_rename(seen)
   })
 }
 
@@ -499,7 +486,8 @@ test "a rename doesn't go onto a budget that the new name is seen to get meanwhi
       },
     )
 
-    expect status == if seen[0] == ("none", 0) { 204 } else { 409 }
+    is_renamed = seen.crypt == Allowance {}
+    expect status == if is_renamed { 204 } else { 409 }
     expect allowances(ann) == seen
   })
 }
@@ -526,8 +514,8 @@ test "a budget that's removed during its rename is gone under both names, or els
     }
 
     expect renamed == 204 and removed == if is_rename_first { 404 } else { 204 }
-    expect allowances(ann)
-      == [("none", 0), ("none", 0), (if is_rename_first { "1000" } else { "none" }, 50)]
+    budget: Int? = if is_rename_first { 1000 } else { none }
+    expect allowances(ann) == Allowances { vault: Allowance { budget, extra_bytes: 50 } }
   })
 }
 
@@ -550,8 +538,8 @@ test "a budget that's removed while its rename waits for the lead's other write 
     )
 
     expect statuses == (if has_exception { 204 } else { 404 }, 204)
-    expect allowances(ann)
-      == [("none", 0), ("none", 0), ("none", if has_exception { 50 } else { 0 })]
+    extra_bytes = if has_exception { 50 } else { 0 }
+    expect allowances(ann) == Allowances { vault: Allowance { budget: none, extra_bytes } }
   })
 }
 
@@ -570,7 +558,10 @@ test "renames of different levels at once all go through, as do requests beside 
     })
 
     for at in 0..8 {
-      expect (extra_for(leads[0], names[at]), extra_for(leads[0], names[at + 8])) == (0, at + 101)
+      expect (
+        allowance(leads[0], names[at]).extra_bytes,
+        allowance(leads[0], names[at + 8]).extra_bytes,
+      ) == (0, at + 101)
     }
   })
 }
@@ -588,8 +579,8 @@ test "a decision during a rename counts for the new name" {
     )
 
     expect statuses == (204, 200)
-    expect allowances(ann)
-      == [("none", 0), ("none", 0), ("1000", if step == "approve" { 11 } else { 0 })]
+    extra_bytes = if step == "approve" { 11 } else { 0 }
+    expect allowances(ann) == Allowances { vault: Allowance { budget: 1000, extra_bytes } }
   })
 }
 
@@ -598,7 +589,8 @@ test "a rename is whole or absent after a fault, and a retry doesn't rename twic
   three_levels((ann, lea) => {
     set_budget(lea, "crypt", 1000)
     _ = grant(lea, "crypt", 50)
-    (before, after) = (allowances(ann), allowances(ann).reversed())
+    before = allowances(ann)
+    after = after_rename(before)
     retrying = lea.with_header("idempotency-key", "k")
     reply = simulate(() => rename(retrying, "crypt", "vault", name_reused: true))
     kill()
@@ -628,6 +620,11 @@ fn ModelLevel.extra_bytes(self) -> Int {
     .filter(one => one.status == "approved" and not one.has_ended())
     .map(one => one.bytes)
     .sum()
+}
+
+fn model_allowances(levels: [ModelLevel]) -> Allowances {
+  all = levels.map(level => Allowance { budget: level.budget, extra_bytes: level.extra_bytes() })
+  Allowances { crypt: all[0], tomb: all[1], vault: all[2] }
 }
 
 // Returns the status that the ticket gives.
@@ -693,9 +690,7 @@ test "however levels are renamed, each has just what the ticket says" (seed: Int
         if not is_final { one.status = reply.text_at("status") }
       }
 
-      expect allowances(ann) == levels.map(
-        level => (level.budget.map(bytes => "{bytes}") else "none", level.extra_bytes())
-      )
+      expect allowances(ann) == model_allowances(levels)
     }
 
     for at, level in levels {
