@@ -1,6 +1,8 @@
 import keys
 import server/scenarios { anonymous, kill, start }
 import ./names { LevelName }
+import ./requests { exception_ids, expect_conflict, grant, rename, upload }
+import ./rooms { rooms }
 import ./studio { Team, admin, game, hire, hire_team, with_server }
 
 with scenarios, Keys, keys.KeyChecks = studio.secrets()
@@ -81,5 +83,42 @@ test "a lead sets a level's budget, which later builds are held to" {
 
     _ = machine.post("/builds", game("2").replace("50000", "0"))
     expect machine.get("/levels/cellar").text_at("verdict") == "within_budget"
+  })
+}
+
+test "a budget that was set too soon can be removed, so that the rename goes through" {
+  with_server(() => {
+    Team { machine, ann, lea } = hire_team()
+
+    // 4. The new name is given a budget before the rename.
+    _ = upload(machine, rooms("3", ["cellar"]))
+    requests.set_budget(lea, "cellar", 1000)
+    id = grant(lea, "cellar", 6000)
+    renamed = upload(machine, rooms("4", ["basement"]))
+    requests.set_budget(lea, "basement", 2000)
+    expect_conflict(rename(lea, "cellar", "basement"), "has_budget")
+    for other in [ann, machine, admin()] {
+      expect requests.remove_budget(other, "basement").status() == 403
+    }
+
+    expect requests.remove_budget(anonymous(), "basement").status() == 401
+    expect requests.remove_budget(lea, "basement").status() == 204
+    expect requests.remove_budget(lea, "basement").status() == 404
+    expect rename(lea, "cellar", "basement").status() == 204
+    basement = ann.get("/levels/basement")
+    expect basement.int_at("budget_bytes") == 1000 and basement.int_at("exception_bytes") == 6000
+    expect basement.text_at("verdict") == "within_exceptions"
+
+    // 5. The latest build needn't have the name, and its exception counts again with a new budget.
+    _ = upload(machine, rooms("5", ["porch"]))
+    expect requests.remove_budget(lea, "basement").status() == 204
+    query = "?build={renamed}"
+    without = ann.get("/levels/basement{query}")
+    expect without.text_at("verdict") == "no_budget" and without.int_at("exception_bytes") == 6000
+    expect ann.post("/levels/basement/plan{query}", "\{}").status() == 400
+    expect exception_ids(ann, "basement", status: "approved") == [id]
+    expect lea.put("/levels/basement/budget{query}", `{"bytes": 250}`).status() == 204
+    again = ann.get("/levels/basement{query}")
+    expect again.int_at("over_bytes") == 0 and again.text_at("verdict") == "within_exceptions"
   })
 }

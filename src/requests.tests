@@ -71,3 +71,7 @@ pub fn rename(
   body = json.encode(SentRename { to, name_reused })
   client.post("/levels/{from.percent_encode()}/rename{in_build(build)}", body)
 }
+
+pub fn expect_conflict(reply: Reply, code: Str) {
+  expect reply.status() == 409 and reply.text_at("code") == code
+}
