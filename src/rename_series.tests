@@ -1,7 +1,7 @@
 // Drawn series of renames and other changes, with a plain model to compare the server with.
 import keys
-import random
-import server/scenarios { wait }
+import random { Rng }
+import server/scenarios { TestClient, wait }
 import ./requests { ask, decide, exception_ids, grant, remove_budget, rename, set_budget, upload }
 import ./rooms { Allowance, Allowances, allowance, allowances, rooms, three_levels }
 import ./studio { hire, with_server }
@@ -9,6 +9,8 @@ import ./studio { hire, with_server }
 with scenarios, Keys, keys.KeyChecks = studio.secrets()
 
 const places: [Str] = ["crypt", "tomb", "vault"]
+
+// ## The model
 
 data ModelException { id: Int, bytes: Int, end: Moment?, status: Text }
 
@@ -24,90 +26,122 @@ fn ModelLevel.extra_bytes(self) -> Int {
     .sum()
 }
 
-fn model_allowances(levels: [ModelLevel]) -> Allowances {
-  all = levels.map(level => Allowance { budget: level.budget, extra_bytes: level.extra_bytes() })
-  Allowances { crypt: all[0], tomb: all[1], vault: all[2] }
+fn ModelLevel.allowance(self) -> Allowance {
+  Allowance { budget: @budget, extra_bytes: @extra_bytes() }
 }
 
-// Returns the status that the ticket gives.
-fn model_rename(edit levels: List<ModelLevel>, from: Int, to: Int, is_still_there: Bool) -> Int {
+type Model = Map<Text, ModelLevel>
+
+// Returns the status that README.md gives.
+fn model_rename(edit model: Model, from: Str, to: Str, is_still_there: Bool) -> Int {
   if from == to { return 400 }
-  if levels[from] == ModelLevel {} { return 404 }
-  if levels[to].budget is not none { return 409 }
+  if model[from] == ModelLevel {} { return 404 }
+  if model[to].budget is not none { return 409 }
   if is_still_there { return 409 }
 
-  old = copy levels[from]
-  levels[from] = ModelLevel {}
-  levels[to].budget = old.budget
-  for one in old.exceptions { levels[to].exceptions.push(one) }
+  old = copy model[from]
+  model[from] = ModelLevel {}
+  model[to].budget = old.budget
+  for one in old.exceptions { model[to].exceptions.push(one) }
   204
 }
 
-test "however levels are renamed, each has just what the ticket says" (seed: Int) {
+fn newest_first(exceptions: [ModelException]) -> List<Int> {
+  exceptions.map(one => one.id).sorted_by(id => -id)
+}
+
+// ## Drawing a series
+
+table Action    | weight: Size {
+  rename        | 8
+  set_budget    | 1
+  pass_time     | 1
+  ask           | 3
+  decide        | 7
+  remove_budget | 1
+}
+
+fn draw_action(level: ModelLevel, edit rng: Rng) -> Action {
+  lots = Action.all.flat_map(action => List.filled(action.weight, action))
+  drawn = lots[rng.below(lots.size)]
+  if drawn == :decide and level.exceptions.is_empty() { :ask } else { drawn }
+}
+
+fn draw_decision(one: ModelException, edit rng: Rng) -> Text {
+  if one.status != "pending" { return "revoke" }
+  if one.has_ended() or rng.chance(0.2) { "reject" } else { "approve" }
+}
+
+// ## Tests
+
+test "however levels are renamed, each has just what the model says" (seed: Int) {
   set_time_limit(5m)
   three_levels((ann, lea) => {
-    var rng = random.new(seed), levels = List.filled_by(3, _ => ModelLevel {})
+    var rng = random.new(seed), model: Model = Map()
+    for place in places { model[place] = ModelLevel {} }
 
     // Each name also has an older build to itself.
     machine = hire("second machine", :builder)
-    alone = places.map(place => upload(machine, rooms(place, [place])))
+    var alone = Map<Text, Int>()
+    for place in places { alone[place] = upload(machine, rooms(place, [place])) }
     _ = upload(machine, rooms("latest", places))
-    for _ in 0..25 {
-      (at, roll) = (rng.below(3), rng.below(21))
-      if roll < 8 {
-        (to, is_latest, is_reused) = (rng.below(3), rng.chance(0.5), rng.chance(0.5))
-        build: Int? = if is_latest { none } else { alone[to] }
-        name_reused: Bool? = if is_reused { true } else { none }
-        status = rename(lea, places[at], places[to], name_reused, build).status()
-        expect status == model_rename(edit levels, at, to, is_latest and not is_reused)
-      } else if roll == 20 {
-        expect remove_budget(lea, places[at]).status()
-          == if levels[at].budget is none { 404 } else { 204 }
-        levels[at].budget = none
-      } else if roll == 8 {
-        bytes = rng.below(7000)
-        set_budget(lea, places[at], bytes)
-        levels[at].budget = bytes
-      } else if roll == 9 {
-        wait(20s)
-      } else if roll < 13 or levels[at].exceptions.is_empty() {
-        bytes = rng.between(1, 3000)
-        end: Moment? = if rng.chance(0.5) { Clock.now() + 30s } else { none }
-        id = ask(ann, places[at], bytes, end).int_at("id")
-        levels[at].exceptions.push(ModelException { id, bytes, end, status: "pending" })
-      } else {
-        pick = rng.below(levels[at].exceptions.size)
-        edit one = levels[at].exceptions[pick]
-        step = if one.status != "pending" {
-          "revoke"
-        } else if one.has_ended() or rng.chance(0.2) {
-          "reject"
-        } else {
-          "approve"
-        }
 
-        is_final = one.status == "rejected" or one.status == "revoked"
-        reply = decide(lea, one.id, step)
-        expect reply.status() == if is_final { 409 } else { 200 }
-        if not is_final { one.status = reply.text_at("status") }
+    for _ in 0..25 {
+      place = places[rng.below(3)]
+      match draw_action(model[place], edit rng) {
+        :rename => {
+          (to, is_latest, is_reused) = (places[rng.below(3)], rng.chance(0.5), rng.chance(0.5))
+          build: Int? = if is_latest { none } else { alone[to] }
+          name_reused: Bool? = if is_reused { true } else { none }
+          expect rename(lea, place, to, name_reused, build).status()
+            == model_rename(edit model, place, to, is_latest and not is_reused)
+        }
+        :set_budget => {
+          bytes = rng.below(7000)
+          set_budget(lea, place, bytes)
+          model[place].budget = bytes
+        }
+        :pass_time => wait(20s)
+        :ask => {
+          bytes = rng.between(1, 3000)
+          end: Moment? = if rng.chance(0.5) { Clock.now() + 30s } else { none }
+          id = ask(ann, place, bytes, end).int_at("id")
+          model[place].exceptions.push(ModelException { id, bytes, end, status: "pending" })
+        }
+        :decide => {
+          pick = rng.below(model[place].exceptions.size)
+          edit one = model[place].exceptions[pick]
+          is_final = one.status == "rejected" or one.status == "revoked"
+          reply = decide(lea, one.id, draw_decision(one, edit rng))
+          expect reply.status() == if is_final { 409 } else { 200 }
+          if not is_final { one.status = reply.text_at("status") }
+        }
+        :remove_budget => {
+          expect remove_budget(lea, place).status()
+            == if model[place].budget is none { 404 } else { 204 }
+          model[place].budget = none
+        }
       }
 
-      expect allowances(ann) == model_allowances(levels)
+      expect allowances(ann) == Allowances {
+        crypt: model["crypt"].allowance(),
+        tomb: model["tomb"].allowance(),
+        vault: model["vault"].allowance(),
+      }
     }
 
-    for at, level in levels {
-      expect exception_ids(ann, places[at])
-        == level.exceptions.map(one => one.id).sorted().reversed()
+    for place, level in model {
+      expect exception_ids(ann, place) == newest_first(level.exceptions)
     }
 
     // Whatever has been done, nothing is stranded. A lead can still bring it all to one name.
     for from in ["crypt", "tomb"] {
       _ = remove_budget(lea, "vault")
-      _ = rename(lea, from, "vault", build: alone[2])
+      _ = rename(lea, from, "vault", build: alone["vault"])
     }
 
-    all = levels.flat_map(level => level.exceptions.map(one => one.id))
-    expect exception_ids(ann, "vault") == all.sorted().reversed()
+    all = model.values().flat_map(level => copy level.exceptions)
+    expect exception_ids(ann, "vault") == newest_first(all)
   })
 }
 
