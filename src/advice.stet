@@ -43,17 +43,17 @@ fn suggest_cuts(
   })
 }
 
-type PlannedCuts = List<Link> where it.size <= 1000
-data CutsToPreview is Json { cuts: PlannedCuts }
+type ChosenCuts = List<Link> where it.size <= 1000
+data CutsToPreview is Json { cuts: ChosenCuts }
 
 fn preview_cuts(
   _: SignedIn<User>,
   request: http.Request,
   name: http.WithSlashes,
   which: WhichBuild,
-  plan: CutsToPreview,
+  wanted: CutsToPreview,
 ) -> Preview {
-  inspect(request, name.text, which, level => cuts.preview(level, plan.cuts))
+  inspect(request, name.text, which, level => cuts.preview(level, wanted.cuts))
 }
 
 type KeptAssets = List<AssetPath> where it.size <= 1000
@@ -61,7 +61,7 @@ type CutsPerStep = Int where 1 <= it <= 10
 
 data WantedPlan is Json {
   target_bytes: BudgetBytes? = none,
-  cuts: PlannedCuts = [],
+  cuts: ChosenCuts = [],
   keep: KeptAssets = [],
   max_cuts: CutsPerStep = 3,
 }

@@ -10,8 +10,8 @@ fn suggested(reply: Reply) -> List<(Text, Text, Int)> {
 }
 
 fn preview(client: TestClient, pairs: [(Str, Str)]) -> Reply {
-  plan = CutsToPreview { cuts: pairs.map(((from, to)) => Link { from, to }) }
-  client.post("/levels/cellar/preview", json.encode(plan))
+  wanted = CutsToPreview { cuts: pairs.map(((from, to)) => Link { from, to }) }
+  client.post("/levels/cellar/preview", json.encode(wanted))
 }
 
 test "the stray reference comes first, and what's shared is promised to nobody" {

@@ -121,12 +121,12 @@ fn Asker.check_cuts(self, sketch: Sketch, marked: [(Size, Size)]) {
 }
 
 data SentLink { from: Text, to: Text }
-data SentPlan is Json { cuts: List<SentLink> }
+data SentPreview is Json { cuts: List<SentLink> }
 
 fn link(arrow: Arrow) -> SentLink { SentLink { from: path(arrow.from), to: path(arrow.to) } }
 
 fn Asker.preview(self, cut: [Arrow]) -> Reply {
-  @client.post(@url("/preview"), json.encode(SentPlan { cuts: cut.map(link) }))
+  @client.post(@url("/preview"), json.encode(SentPreview { cuts: cut.map(link) }))
 }
 
 fn Asker.check_preview(self, sketch: Sketch, cut: [Arrow]) {

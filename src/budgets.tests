@@ -90,11 +90,11 @@ test "a budget that was set too soon can be removed, so that the rename goes thr
   with_server(() => {
     Team { machine, ann, lea } = hire_team()
 
-    // 4. The new name is given a budget before the rename.
-    _ = upload(machine, rooms("3", ["cellar"]))
+    // The new name is given a budget before the rename.
+    _ = upload(machine, rooms("1", ["cellar"]))
     requests.set_budget(lea, "cellar", 1000)
     id = grant(lea, "cellar", 6000)
-    renamed = upload(machine, rooms("4", ["basement"]))
+    renamed = upload(machine, rooms("2", ["basement"]))
     requests.set_budget(lea, "basement", 2000)
     expect_conflict(rename(lea, "cellar", "basement"), "has_budget")
     for other in [ann, machine, admin()] {
@@ -109,8 +109,8 @@ test "a budget that was set too soon can be removed, so that the rename goes thr
     expect basement.int_at("budget_bytes") == 1000 and basement.int_at("exception_bytes") == 6000
     expect basement.text_at("verdict") == "within_exceptions"
 
-    // 5. The latest build needn't have the name, and its exception counts again with a new budget.
-    _ = upload(machine, rooms("5", ["porch"]))
+    // The latest build needn't have the name, and its exception counts again with a new budget.
+    _ = upload(machine, rooms("3", ["porch"]))
     expect requests.remove_budget(lea, "basement").status() == 204
     query = "?build={renamed}"
     without = ann.get("/levels/basement{query}")

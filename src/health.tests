@@ -8,7 +8,7 @@ with scenarios, Keys, keys.KeyChecks = studio.secrets()
 
 fn health() -> Int { anonymous().get("/healthz").status() }
 
-test "the health check follows a link that's cut and comes back, as in the ticket's case 7" {
+test "the health check follows a link that's cut and comes back" {
   with_server(() => {
     machine = hire("machine", :builder)
     _ = machine.post("/builds", game("1"))

@@ -17,11 +17,11 @@ with scenarios, Keys, keys.KeyChecks = studio.secrets()
 
 // ## Moving a budget
 
-test "a budget follows its level from name to name, as in the ticket's cases" {
+test "a budget follows its level from name to name" {
   with_server(() => {
     Team { machine, ann, lea } = hire_team()
 
-    // 1. Only a lead may rename.
+    // Only a lead may rename.
     first = upload(machine, rooms("1", ["crypt"], light: ["attic"]))
     set_budget(lea, "crypt", 1000)
     set_budget(lea, "attic", 500)
@@ -30,7 +30,7 @@ test "a budget follows its level from name to name, as in the ticket's cases" {
     for other in [ann, machine, admin()] { expect rename(other, "crypt", "vault").status() == 403 }
     expect rename(anonymous(), "crypt", "vault").status() == 401
 
-    // 2. The new name has the budget, in its verdict and its plan.
+    // The new name has the budget, in its verdict and its plan.
     expect rename(lea, "crypt", "vault").status() == 204
     vault = ann.get("/levels/vault")
     expect vault.int_at("budget_bytes") == 1000 and vault.int_at("over_bytes") == 5250
@@ -39,31 +39,31 @@ test "a budget follows its level from name to name, as in the ticket's cases" {
     expect plan.int_at("target_bytes") == 1000 and plan.int_at("remaining_bytes") == 210
     expect plan.int_at("steps.size") == 1 and plan.text_at("steps.0.asset") == "radio"
 
-    // 3. The old name has nothing.
+    // The old name has nothing.
     expect ann.get("/levels/crypt?build={first}").text_at("verdict") == "no_budget"
     expect rename(lea, "crypt", "vault").status() == 404
 
-    // 4. A refusal changes nothing.
+    // A refusal changes nothing.
     expect rename(lea, "vault", "vault").status() == 400
     expect rename(lea, "vault", "cave").status() == 404
     expect rename(lea, "vault", "attic").status() == 409
     expect ann.get("/levels/vault").int_at("budget_bytes") == 1000
     expect ann.get("/levels/attic").int_at("budget_bytes") == 500
 
-    // 5. It's renamed again, and a new level takes its first name.
+    // It's renamed again, and a new level takes its first name.
     _ = upload(machine, rooms("3", ["tomb"], light: ["attic", "crypt"]))
     expect rename(lea, "vault", "tomb").status() == 204
     expect ann.get("/levels/tomb").int_at("budget_bytes") == 1000
     expect ann.get("/levels/crypt").text_at("verdict") == "no_budget"
 
-    // 6. What that level is given is its own.
+    // What that level is given is its own.
     set_budget(lea, "crypt", 150)
     expect decide(lea, ask(ann, "crypt", 50).int_at("id"), "approve").status() == 200
     (crypt, tomb) = (ann.get("/levels/crypt"), ann.get("/levels/tomb"))
     expect crypt.int_at("exception_bytes") == 50 and crypt.text_at("verdict") == "within_exceptions"
     expect tomb.int_at("budget_bytes") == 1000 and tomb.int_at("exception_bytes") == 0
 
-    // 7. It goes back to a name that only an older build has.
+    // It goes back to a name that only an older build has.
     expect rename(lea, "tomb", "vault").status() == 404
     expect rename(lea, "tomb", "vault", build: second).status() == 204
     expect ann.get("/levels/vault?build={second}").int_at("budget_bytes") == 1000
@@ -120,7 +120,7 @@ test "a level that's still in the build isn't renamed unless the lead says that 
   with_server(() => {
     (machine, lea) = (hire("machine", :builder), hire("lea", :lead))
 
-    // 1. The slip is refused, and changes nothing.
+    // The slip is refused, and changes nothing.
     _ = upload(machine, rooms("1", ["hall", "yard"]))
     set_budget(lea, "hall", 1000)
     _ = grant(lea, "yard", 6000)
@@ -131,12 +131,12 @@ test "a level that's still in the build isn't renamed unless the lead says that 
     expect hall.int_at("over_bytes") == 5250 and hall.text_at("verdict") == "over_budget"
     expect yard.int_at("exception_bytes") == 6000 and yard.text_at("verdict") == "no_budget"
 
-    // 2. An older refusal comes first, and isn't lifted.
+    // `has_budget` comes first, and `name_reused` doesn't lift it.
     set_budget(lea, "yard", 500)
     expect_conflict(rename(lea, "hall", "yard"), "has_budget")
     expect_conflict(rename(lea, "hall", "yard", name_reused: true), "has_budget")
 
-    // 3. A new level really has taken the old name.
+    // A new level really has taken the old name.
     _ = upload(machine, rooms("2", ["foyer", "hall"]))
     expect_conflict(rename(lea, "hall", "foyer"), "still_in_build")
     expect rename(lea, "hall", "foyer", name_reused: true).status() == 204

@@ -199,9 +199,9 @@ def check(game):
     assert pairs == holders.best_cuts()[:100]
     assert [cut["freed_bytes"] for cut in cuts] == [holders.held_bytes[to] for _, to in pairs]
 
-    plan = set(pairs) | set(list(game.pairs)[:900])
-    preview = call(token, "POST", "/levels/level0/preview", {"cuts": list(map(game.link, plan))})
-    assert preview["remaining_bytes"] == game.total(plan)
+    cut = set(pairs) | set(list(game.pairs)[:900])
+    preview = call(token, "POST", "/levels/level0/preview", {"cuts": list(map(game.link, cut))})
+    assert preview["remaining_bytes"] == game.total(cut)
 
     check_plan(game, token)
 

@@ -1,5 +1,5 @@
 #!/usr/bin/env python3
-"""Uploads one build ten times over a link of 20 Mbit/s to the database, as in the ticket's case 6."""
+"""Uploads one build ten times over a link of 20 Mbit/s to the database."""
 import os
 
 from builds import long_paths, manifest

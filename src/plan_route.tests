@@ -1,4 +1,5 @@
-// The plan's route. The replies have their own types here, written from the ticket.
+// Asking the server for a plan. planning.tests tries how its steps are chosen, with no server. The
+// replies have their own types here, written from README.md.
 import json { Json }
 import keys
 import tasks
