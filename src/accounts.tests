@@ -3,7 +3,8 @@ import tasks
 import server/scenarios { Reply, TestClient, anonymous, wait }
 import server/test_db
 import ./delay { hold_up }
-import ./studio { Team, account_id, admin, game, hire, hire_team, with_server, with_token }
+import ./studio { account_id, admin, game, hire, with_server, with_token }
+import ./writes { Write, prepare_writes }
 
 with scenarios, Keys, keys.KeyChecks = studio.secrets()
 
@@ -49,35 +50,6 @@ test "an upload isn't saved once its token has been revoked" {
 
     expect ann.get("/builds").int_at("items.size") == builds_at_revocation
   })
-}
-
-// Every route that writes and isn't the admin's, with a request that works after `prepare_writes`.
-table Write | role: Role | method: Str | path: Str               | body: Str {
-  upload    | :builder   | "POST"      | "/builds"               | `{"label": "2", "assets": [], "references": [], "levels": []}`
-  delete    | :builder   | "DELETE"    | "/builds/1"             | ""
-  mark      | :artist    | "POST"      | "/essentials"           | `{"from": "forest", "to": "oak", "reason": "x"}`
-  unmark    | :lead      | "DELETE"    | "/essentials/1"         | ""
-  budget    | :lead      | "PUT"       | "/levels/cellar/budget" | `{"bytes": 1}`
-  unbudget  | :lead      | "DELETE"    | "/levels/cellar/budget" | ""
-  rename    | :lead      | "POST"      | "/levels/cellar/rename" | `{"to": "meadow", "name_reused": true}`
-  ask       | :artist    | "POST"      | "/exceptions"           | `{"level": "cellar", "extra_bytes": 1, "reason": "x"}`
-  approve   | :lead      | "POST"      | "/exceptions/2/approve" | ""
-  reject    | :lead      | "POST"      | "/exceptions/2/reject"  | ""
-  revoke    | :lead      | "POST"      | "/exceptions/1/revoke"  | ""
-}
-
-fn Write.send(self, client: TestClient) -> Reply { client.call(@method, @path, @body) }
-
-// Saves build 1, mark 1, a budget, the approved exception 1 and the pending exception 2. Returns
-// another caller, who may send `write`.
-fn prepare_writes(write: Write) -> TestClient {
-  Team { machine, lea, .. } = hire_team()
-  _ = machine.post("/builds", game("1"))
-  _ = lea.post("/essentials", `{"from": "room", "to": "painting", "reason": "x"}`)
-  _ = lea.put("/levels/cellar/budget", `{"bytes": 2}`)
-  for _ in 0..2 { _ = Write.ask.send(lea) }
-  _ = lea.post("/exceptions/1/approve", "")
-  hire("leaver", write.role)
 }
 
 // "DELETE" revokes the account's token, and "POST" replaces it. Returns what's stored just after.
@@ -153,21 +125,5 @@ test "more writes can't keep a token from being revoked" {
       ),
     )
     expect later.status() == 401
-  })
-}
-
-// Over a slow link, a try takes so long that the next would meet another write too.
-test "no other write makes an upload start again" {
-  (write, writes) = (each(Write.all), each(1, 3))
-  with_server(() => {
-    caller = prepare_writes(write).with_header("idempotency-key", "k")
-    machine = hire("slow machine", :builder).with_header("idempotency-key", "k")
-    (upload, other) =
-      hold_up(writes, () => machine.post("/builds", game("slow")), () => write.send(caller))
-    expect upload.status() == 201 and 200 <= other.status() < 300
-
-    // Each try uses up a build's id.
-    expect test_db.rows("select last_value from build_id_seq")
-      == [[if write == :upload { "3" } else { "2" }]]
   })
 }

@@ -69,3 +69,11 @@ pub fn broken_rule(write: fn() -> Int fails error.Error) -> Text? {
   _ = write() catch e { return "{e.log_tag()}" }
   none
 }
+
+// How many builds, graphs and levels are stored.
+pub fn stored_counts() -> List<Text?> {
+  test_db.rows("""
+    select (select count(*) from build), (select count(*) from build_graph),
+      (select count(*) from build_level)
+    """)[0]
+}
