@@ -5,7 +5,7 @@ import server/db { Db }
 import server/scenarios { TestClient, wait }
 import server/test_db
 import ./requests { ask, decide, set_budget }
-import ./studio { account_id, admin, broken_rule, game, hire, with_build }
+import ./studio { account_id, admin, broken_rule, game, hire, with_build, with_key }
 
 with scenarios, Keys, keys.KeyChecks = studio.secrets()
 
@@ -81,7 +81,7 @@ test "when two leads decide at once, only one decision stands" {
 
 test "a retry doesn't ask twice, even if a reply is lost" {
   over_budget((ann, _) => {
-    retrying = ann.with_header("idempotency-key", "k")
+    retrying = with_key(ann, "k")
     _ = simulate(only: [:lost_reply], () => ask(retrying, "cellar", 830))
     expect ask(retrying, "cellar", 830).status() == 201
     expect ann.get("/exceptions").int_at("items.size") == 1

@@ -7,7 +7,7 @@ import ./requests {
   ask, decide, exception_ids, grant, mark, remove_budget, rename, set_budget, upload,
 }
 import ./rooms { Allowance, Allowances, allowance, allowances, rooms, three_levels }
-import ./studio { hire, with_server }
+import ./studio { hire, with_key, with_server }
 
 with scenarios, Keys, keys.KeyChecks = studio.secrets()
 
@@ -272,7 +272,7 @@ test "a rename is whole or absent after a fault, and a retry doesn't rename twic
     _ = grant(lea, "crypt", 50)
     before = allowances(ann)
     after = after_rename(before)
-    retrying = lea.with_header("idempotency-key", "k")
+    retrying = with_key(lea, "k")
     reply = simulate(() => rename(retrying, "crypt", "vault", name_reused: true))
     kill()
     start([])
