@@ -19,11 +19,11 @@ pub fn add_routes(edit router: http.Router<User>) {
   router.change("DELETE /levels/:name*/budget", remove_budget)
 }
 
-data LevelRow is Row { name: Text, total_bytes: Int, budget_bytes: BudgetBytes? }
+data LevelWithBudget is Row { name: Text, total_bytes: Int, budget_bytes: BudgetBytes? }
 data LevelReport is Json { name: Text, total_bytes: Int, standing: Flat<Standing> }
 
 fn report(edit tx: Tx, levels: sql.Rows<Levels>) -> List<LevelReport> {
-  rows = tx.all<LevelRow>("""
+  rows = tx.all<LevelWithBudget>("""
     select level.name, level.total_bytes, budget.bytes as budget_bytes
     from {levels} level left join {access.budgets()} budget on budget.level = level.name
     order by level.name

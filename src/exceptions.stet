@@ -40,11 +40,11 @@ data Exception is Row {
 
 Exception is Json { writes_null = true }
 
-// An exception's `level` is the one that it was asked for. If renames have taken it to another,
-// that's `renamed_to`, and it counts for that one alone.
-data Followed is Json, Row { exception: Flat<Exception>, renamed_to: Text? }
+// An exception after any renames. Its `level` is the one that it was asked for. If renames have
+// taken it to another, that's `renamed_to`, and it counts for that one alone.
+data CurrentException is Json, Row { exception: Flat<Exception>, renamed_to: Text? }
 
-fn followed() -> sql.Rows<Followed> {
+fn current_exceptions() -> sql.Rows<CurrentException> {
   """
     select exception.*, nullif(move.level, exception.level) as renamed_to
     from {access.exceptions()} exception
@@ -52,16 +52,22 @@ fn followed() -> sql.Rows<Followed> {
     """
 }
 
-fn counting_for(level: Str) -> sql.Rows<Followed> {
-  followed().where("coalesce(renamed_to, level) = {level}")
+const level_it_counts_for: Sql = "coalesce(renamed_to, level)"
+
+fn counting_for(level: Str) -> sql.Rows<CurrentException> {
+  current_exceptions().where("{level_it_counts_for} = {level}")
 }
 
 data Filter is http.Query { level: Text? = none, status: Status? = none }
 
-fn list_exceptions(_: SignedIn<User>, filter: Filter, paging: owned.Wanted<100>) -> Page<Followed> {
-  var rows = if filter.level is some(level) { counting_for(level) } else { followed() }
+fn list_exceptions(
+  _: SignedIn<User>,
+  filter: Filter,
+  paging: owned.Wanted<100>,
+) -> Page<CurrentException> {
+  var rows = if filter.level is some(level) { counting_for(level) } else { current_exceptions() }
   if filter.status is some(status) { rows = rows.where("status = {status}") }
-  db.page<Followed>(rows, "id desc", paging.page())
+  db.page<CurrentException>(rows, "id desc", paging.page())
 }
 
 data NewException is Json {
@@ -98,7 +104,7 @@ fn advance(
   id: Int,
   from: Status,
   step: fn(edit Exception) fails error.Error,
-) -> Followed {
+) -> CurrentException {
   rename_lock.hold_shared(edit tx)
   rows = access.exceptions_to_decide(lead)
   before = error.found(tx.find_for_update<Exception>(rows, id))
@@ -110,9 +116,9 @@ fn advance(
   step(edit after)
   tx.save(rows, before, after)
   renamed_to = tx.one<Text>("""
-    select renamed_to from {followed()} exception where id = {id} and renamed_to is not null
+    select renamed_to from {current_exceptions()} exception where id = {id} and renamed_to is not null
     """)
-  Followed { exception: Flat(after), renamed_to }
+  CurrentException { exception: Flat(after), renamed_to }
 }
 
 fn Exception.decide(edit self, lead: Lead, status: Status) {
@@ -121,7 +127,7 @@ fn Exception.decide(edit self, lead: Lead, status: Status) {
   @decided_at = Clock.now()
 }
 
-fn approve(lead: Lead, edit tx: Tx, id: Int) -> Followed {
+fn approve(lead: Lead, edit tx: Tx, id: Int) -> CurrentException {
   advance(lead, edit tx, id, :pending, exception => {
     if has_expired(exception.expires_at, Clock.now()) {
       fail error.conflict("The exception has expired.", code: "expired")
@@ -131,11 +137,11 @@ fn approve(lead: Lead, edit tx: Tx, id: Int) -> Followed {
   })
 }
 
-fn reject(lead: Lead, edit tx: Tx, id: Int) -> Followed {
+fn reject(lead: Lead, edit tx: Tx, id: Int) -> CurrentException {
   advance(lead, edit tx, id, :pending, exception => exception.decide(lead, :rejected))
 }
 
-fn revoke(lead: Lead, edit tx: Tx, id: Int) -> Followed {
+fn revoke(lead: Lead, edit tx: Tx, id: Int) -> CurrentException {
   advance(lead, edit tx, id, :approved, exception => {
     exception.status = :revoked
     exception.revoked_by = lead.id
@@ -161,8 +167,8 @@ data LevelTerms is Row { level: Text, terms: Terms }
 pub fn approved_by_level(edit tx: Tx) -> Map<Text, List<Terms>> {
   var by_level = Map<Text, List<Terms>>()
   for found in tx.all<LevelTerms>("""
-    select coalesce(renamed_to, level) as level, extra_bytes, status, expires_at
-    from {followed()} exception where status = 'approved'
+    select {level_it_counts_for} as level, extra_bytes, status, expires_at
+    from {current_exceptions()} exception where status = 'approved'
     """) {
     by_level.get_or_insert(found.level, []).push(found.terms)
   }

@@ -5,8 +5,9 @@ import server/db { Database, Db }
 import server/http
 import ./access { User }
 
-// After a pause of about a second, the pool would drop a connection that takes 2 s to answer, as a
-// busy database's may.
+// The time between checks has to be well under a second. The pool tests a connection that has been
+// idle for about that long, and closes it unless it answers in 2 s. A busy database may take
+// longer, and would then count as lost.
 const pause = 500ms
 
 // A loss, or its end, shows after one such wait, a second for canceling it, and a pause.

@@ -23,12 +23,12 @@ pub locked port Turns = Semaphore
 pub const max_at_once = 4
 
 data GraphRow is Row { paths: Set<Text>, sizes: List<AssetBytes>, columns: ReferenceColumns }
-data LevelRow is Row { roots: List<Size>, total_bytes: Int }
-data StoredLevel { build: Int, level: LevelRow, graph: GraphRow }
+data RootsAndTotal is Row { roots: List<Size>, total_bytes: Int }
+data StoredLevel { build: Int, level: RootsAndTotal, graph: GraphRow }
 
 fn read_level(edit tx: Tx, name: Str, which: WhichBuild) -> StoredLevel {
   build = which.find(edit tx)
-  level = tx.one<LevelRow>("select * from {access.levels_of(build)} where name = {name}")
+  level = tx.one<RootsAndTotal>("select * from {access.levels_of(build)} where name = {name}")
     else fail builds.no_such_level()
   graph = row.required(tx.one<GraphRow>("select * from {access.graphs()} where build_id = {build}"))
   StoredLevel { build, level, graph }
@@ -59,7 +59,9 @@ pub fn inspect_with<T: Copy + Owned, R: Copy + Owned>(
   answer: pure fn(Level, T) -> R fails error.Error,
 ) -> R {
   semaphore.with_permit(Turns, () => {
-    // The graph may take seconds, so it's read last. The clock doesn't stop for a snapshot.
+    // A snapshot's rows stay as they were, but the clock goes on, and `read_more` may ask it which
+    // exceptions have expired. So that comes before the graph, which may take seconds to read.
+    // Otherwise a plan could drop an exception that expired meanwhile, and miss its replacement.
     (more, stored) = db.snapshot(tx => {
       slow_link.allow_pauses(edit tx, time_limit)  // No request waits for a snapshot's locks.
       (read_more(edit tx), read_level(edit tx, name, which))
