@@ -1,18 +1,16 @@
 // Which references are most worth cutting or loading later, and exactly what each would free.
 import json { Json }
-import ./asset_graph { Reference }
+import ./asset_graph
 import ./holders { Holders }
 import ./level { Level }
 import ./names { Link }
+import ./protection { Marks, is_open_to_cut, is_unprotected }
 
 part cuts_ranking
 
 pub data Cut { from: Text, to: Text, freed_bytes: Int }
 pub data Suggestions { build: Int, total_bytes: Int, items: List<Cut> }
 pub Suggestions is Json
-
-// The references that people have marked essential, by their assets' paths.
-pub type Marks = Set<(Text, Text)>
 
 // How far the level's total drops once these references are cut.
 spec fn drop(level: Level, cut: Set<Size>) -> Int {
@@ -28,16 +26,12 @@ spec fn is_honest(level: Level, cut: Cut) -> Bool {
   }
 }
 
-pub spec fn may_suggest(level: Level, marks: Marks, reference: Reference) -> Bool {
-  not reference.is_essential and every (from, to) in marks { not level.names(from, to, reference) }
-}
-
 // Any reference that could have been shown and isn't either frees nothing, or frees no more than
 // each cut in a full list.
 spec fn leaves_out_none_better(level: Level, marks: Marks, limit: Size, shown: [Cut]) -> Bool {
   every at, reference in level.assets.references {
     freed_bytes = drop(level, Set.of([Size(at)]))
-    not may_suggest(level, marks, reference)
+    not is_unprotected(level, marks, reference)
       or (any cut in shown { level.names(cut.from, cut.to, reference) })
       or freed_bytes <= 0
       or (shown.size == limit and every cut in shown { freed_bytes <= cut.freed_bytes })

@@ -45,9 +45,9 @@ fn rank_references(estimates: [Int]) -> List<Size> {
 fn choose_references(level: Level, marks: Marks, estimates: [Int], limit: Size) -> List<Size> {
   require estimates.size == level.assets.references.size
   claim result.size <= limit and is_ranked(estimates, result)
-  claim every at in result { may_suggest(level, marks, level.assets.references[at]) }
+  claim every at in result { is_unprotected(level, marks, level.assets.references[at]) }
   claim every at, reference in level.assets.references {
-    if estimates[at] > 0 and may_suggest(level, marks, reference) and not result.has(at) {
+    if estimates[at] > 0 and is_unprotected(level, marks, reference) and not result.has(at) {
       result.size == limit and every better in result { outranks(estimates, better, at) }
     }
   }
@@ -61,7 +61,7 @@ fn choose_references(level: Level, marks: Marks, estimates: [Int], limit: Size) 
     }
 
     invariant every done in ranked[..count] {
-      chosen.has(done) or not may_suggest(level, marks, level.assets.references[done])
+      chosen.has(done) or not is_unprotected(level, marks, level.assets.references[done])
     }
 
     if chosen.size == limit { break }
@@ -69,11 +69,4 @@ fn choose_references(level: Level, marks: Marks, estimates: [Int], limit: Size) 
   }
 
   chosen
-}
-
-pub fn is_open_to_cut(level: Level, marks: Marks, reference: Reference) -> Bool {
-  claim result == may_suggest(level, marks, reference)
-
-  not reference.is_essential
-    and not marks.has((level.path(reference.from), level.path(reference.to)))
 }

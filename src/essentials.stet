@@ -10,9 +10,9 @@ import server/row_ids { Id }
 import server/verbs { Verbs }
 import ./access { ArtistOrLead, Essentials, Lead, User }
 import ./builds { WhichBuild }
-import ./cuts { Marks }
 import ./level
 import ./names { AssetPath, Reason }
+import ./protection { Marks }
 
 pub fn add_routes(edit router: http.Router<User>) {
   router.read("GET /essentials", list_marks)

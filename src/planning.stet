@@ -3,10 +3,10 @@
 import error
 import json { Json }
 import ./asset_graph { Reference }
-import ./cuts { Marks }
 import ./holders { Holders }
 import ./level { Level, no_such_asset }
 import ./names { AssetPath, Link }
+import ./protection { Marks, is_open_to_cut }
 
 const max_steps = 20
 
@@ -126,7 +126,7 @@ pub fn plan(level: Level, marks: Marks, goal: Goal) -> Plan {
 
   var cut = level.find_references(goal.cuts)
   kept = kept_assets(level, cut, goal.keep)
-  is_open = level.assets.references.map(reference => cuts.is_open_to_cut(level, marks, reference))
+  is_open = level.assets.references.map(reference => is_open_to_cut(level, marks, reference))
 
   start_bytes = level.assets.total_bytes(level.roots, cut)
   var steps = List<Step>(), remaining_bytes = start_bytes
