@@ -5,8 +5,11 @@ import ./studio { game, hire, with_build, with_server }
 
 with scenarios, Keys, keys.KeyChecks = studio.secrets()
 
+data ShownCut is Json { from: Text, to: Text, freed_bytes: Int }
+
 fn suggested(reply: Reply) -> List<(Text, Text, Int)> {
-  json.decode<Suggestions>(reply.body).items.map(cut => (cut.from, cut.to, cut.freed_bytes))
+  items = json.decode<List<ShownCut>>(reply.json_at("items"))
+  items.map(cut => (cut.from, cut.to, cut.freed_bytes))
 }
 
 fn preview(client: TestClient, pairs: [(Str, Str)]) -> Reply {

@@ -1,4 +1,5 @@
 // Which references are most worth cutting or loading later, and exactly what each would free.
+import format { Flat }
 import json { Json }
 import ./asset_graph
 import ./holders { Holders }
@@ -8,7 +9,7 @@ import ./protection { Marks, is_open_to_cut, is_unprotected }
 
 part cuts_ranking
 
-pub data Cut { from: Text, to: Text, freed_bytes: Int }
+pub data Cut { link: Flat<Link>, freed_bytes: Int }
 pub data Suggestions { build: Int, total_bytes: Int, items: List<Cut> }
 pub Suggestions is Json
 
@@ -20,7 +21,7 @@ spec fn drop(level: Level, cut: Set<Size>) -> Int {
 // The cut names a reference that the build doesn't call essential, and promises exactly its drop.
 spec fn is_honest(level: Level, cut: Cut) -> Bool {
   any at, reference in level.assets.references {
-    level.names(cut.from, cut.to, reference)
+    level.names(cut.link.value, reference)
       and not reference.is_essential
       and cut.freed_bytes == drop(level, Set.of([Size(at)]))
   }
@@ -32,7 +33,7 @@ spec fn leaves_out_none_better(level: Level, marks: Marks, limit: Size, shown: [
   every at, reference in level.assets.references {
     freed_bytes = drop(level, Set.of([Size(at)]))
     not is_unprotected(level, marks, reference)
-      or (any cut in shown { level.names(cut.from, cut.to, reference) })
+      or (any cut in shown { level.names(cut.link.value, reference) })
       or freed_bytes <= 0
       or (shown.size == limit and every cut in shown { freed_bytes <= cut.freed_bytes })
   }
@@ -47,12 +48,12 @@ spec fn underrates_none(level: Level, estimates: [Int]) -> Bool {
 pub fn suggest(level: Level, marks: Marks, limit: Size) -> Suggestions {
   claim result.total_bytes == level.assets.total(level.roots, Set())
   claim every cut in result.items { is_honest(level, cut) }
-  claim every cut in result.items { not marks.has((cut.from, cut.to)) }
+  claim every cut in result.items { not marks.has(cut.link.value) }
 
   // Whichever reference an artist finds by a cut's paths, it isn't an essential one.
   claim every cut in result.items {
     every reference in level.assets.references {
-      if reference.is_essential { not level.names(cut.from, cut.to, reference) }
+      if reference.is_essential { not level.names(cut.link.value, reference) }
     }
   }
 
@@ -62,7 +63,7 @@ pub fn suggest(level: Level, marks: Marks, limit: Size) -> Suggestions {
   claim result.items.size <= limit
   claim every at, cut in result.items {
     every earlier in result.items[..at] {
-      earlier.freed_bytes >= cut.freed_bytes and (earlier.from != cut.from or earlier.to != cut.to)
+      earlier.freed_bytes >= cut.freed_bytes and earlier.link.value != cut.link.value
     }
   }
 
@@ -76,7 +77,7 @@ pub fn suggest(level: Level, marks: Marks, limit: Size) -> Suggestions {
   var items = List<Cut>()
   for count, at in chosen {
     invariant items.size == count and every done, cut in items {
-      level.names(cut.from, cut.to, level.assets.references[chosen[done]])
+      level.names(cut.link.value, level.assets.references[chosen[done]])
         and cut.freed_bytes == estimates[chosen[done]]
         and cut.freed_bytes == drop(level, Set.of([chosen[done]]))
         and cut.freed_bytes <= level.total_bytes
@@ -88,8 +89,7 @@ pub fn suggest(level: Level, marks: Marks, limit: Size) -> Suggestions {
     freed_bytes = level.total_bytes - level.assets.total_bytes(level.roots, only_this)
     if freed_bytes != estimates[at] { panic("a reference holds just what cutting it frees") }
 
-    reference = level.assets.references[at]
-    items.push(Cut { from: level.path(reference.from), to: level.path(reference.to), freed_bytes })
+    items.push(Cut { link: Flat(level.link(at)), freed_bytes })
   }
 
   Suggestions { build: level.build, total_bytes: level.total_bytes, items }

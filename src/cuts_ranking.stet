@@ -65,7 +65,7 @@ fn choose_references(level: Level, marks: Marks, estimates: [Int], limit: Size) 
     }
 
     if chosen.size == limit { break }
-    if is_open_to_cut(level, marks, level.assets.references[at]) { chosen.push(at) }
+    if is_open_to_cut(level, marks, at) { chosen.push(at) }
   }
 
   chosen

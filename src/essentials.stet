@@ -11,7 +11,7 @@ import server/verbs { Verbs }
 import ./access { ArtistOrLead, Essentials, Lead, User }
 import ./builds { WhichBuild }
 import ./level
-import ./names { AssetPath, Reason }
+import ./names { AssetPath, Link, Reason }
 import ./protection { Marks }
 
 pub fn add_routes(edit router: http.Router<User>) {
@@ -43,7 +43,9 @@ data NewMark is Json { from: AssetPath, to: AssetPath, reason: Reason }
 fn add_mark(person: ArtistOrLead, edit tx: Tx, which: WhichBuild, new: NewMark) -> Created<Mark> {
   // A misspelled mark would seem to work, and protect nothing.
   build = which.find(edit tx)
-  if not has_reference(edit tx, build, new.from, new.to) { fail level.no_such_reference() }
+  if not has_reference(edit tx, build, Link { from: new.from, to: new.to }) {
+    fail level.no_such_reference()
+  }
 
   mark = tx.execute_one<Mark>("""
     insert into {access.essentials_to_add(person)} (source, target, reason, marked_by)
@@ -54,12 +56,12 @@ fn add_mark(person: ArtistOrLead, edit tx: Tx, which: WhichBuild, new: NewMark) 
   Created(mark)
 }
 
-fn has_reference(edit tx: Tx, build: Int, from: Str, to: Str) -> Bool {
+fn has_reference(edit tx: Tx, build: Int, link: Link) -> Bool {
   graph = access.graphs().where("build_id = {build}")
   found = tx.one<Int>("""
     select 1 from (select unnest(sources) as source, unnest(targets) as target from {graph}) reference
-    where source = (select array_position(paths, {from}) - 1 from {graph})
-      and target = (select array_position(paths, {to}) - 1 from {graph})
+    where source = (select array_position(paths, {link.from}) - 1 from {graph})
+      and target = (select array_position(paths, {link.to}) - 1 from {graph})
     """)
   found is not none
 }
@@ -68,9 +70,6 @@ fn remove_mark(lead: Lead, edit tx: Tx, id: Int) {
   tx.must_change("delete from {access.essentials_to_remove(lead)} where id = {id}")
 }
 
-data MarkedPair is Row { source: Text, target: Text }
-
 pub fn marks(edit tx: Tx) -> Marks {
-  pairs = tx.all<MarkedPair>("select source, target from {access.essentials()}")
-  Set.of(pairs.map(pair => (copy pair.source, copy pair.target)))
+  Set.of(tx.all<Link>("select source, target from {access.essentials()}"))
 }

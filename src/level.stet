@@ -29,18 +29,16 @@ pub fn Level.of(
   Level { build, paths, assets, roots, total_bytes }
 }
 
-// These are the paths of the reference's two assets.
-pub spec fn Level.names(self, from: Str, to: Str, reference: Reference) -> Bool {
-  @paths.position(from) == reference.from and @paths.position(to) == reference.to
+// The link has the paths of the reference's two assets.
+pub spec fn Level.names(self, link: Link, reference: Reference) -> Bool {
+  @paths.position(link.from) == reference.from and @paths.position(link.to) == reference.to
 }
 
 pub fn Level.path(self, asset: Size) -> Text { @paths.key_at(asset) }
 
 pub fn Level.link(self, at: Size) -> Link {
   require at < @assets.references.size
-  claim every other, reference in @assets.references {
-    @names(result.from, result.to, reference) == (other == at)
-  }
+  claim every other, reference in @assets.references { @names(result, reference) == (other == at) }
 
   reference = @assets.references[at]
   Link { from: @path(reference.from), to: @path(reference.to) }
@@ -53,23 +51,22 @@ pub fn Level.find_asset(self, path: Str) -> Size { @paths.position(path) else fa
 pub fn no_such_reference() -> error.Error { error.not_found("The build has no such reference.") }
 
 pub spec fn Level.has_reference(self, link: Link) -> Bool {
-  any reference in @assets.references { @names(link.from, link.to, reference) }
+  any reference in @assets.references { @names(link, reference) }
 }
 
 // The set has the position of every reference that one of the links names, and nothing else.
 pub spec fn Level.is_named_by(self, links: [Link], positions: Set<Size>) -> Bool {
   (every at in positions { at < @assets.references.size })
     and every at, reference in @assets.references {
-      positions.has(at) == any link in links { @names(link.from, link.to, reference) }
+      positions.has(at) == any link in links { @names(link, reference) }
     }
 }
 
 fn Level.find_reference(self, link: Link) -> Size? {
   claim (result is not none) == @has_reference(link)
   claim if result is some(found) {
-    found < @assets.references.size and every at, reference in @assets.references {
-      (at == found) == @names(link.from, link.to, reference)
-    }
+    found < @assets.references.size
+      and every at, reference in @assets.references { (at == found) == @names(link, reference) }
   }
 
   @assets.find_reference(try @paths.position(link.from), try @paths.position(link.to))

@@ -2,6 +2,7 @@
 import random
 import ./asset_graph { AssetBytes, AssetGraph, Reference }
 import ./level { Level }
+import ./names { Link }
 
 pub data Arrow { from: Size, to: Size, is_essential: Bool }
 pub data Sketch { sizes: List<AssetBytes>, arrows: List<Arrow>, roots: List<Size> }
@@ -85,6 +86,9 @@ pub fn numbered(take assets: AssetGraph, take roots: List<Size>) -> Level {
   total_bytes = assets.total_bytes(roots, Set())
   Level.of(1, paths, assets, roots, total_bytes) else panic("a test's level repeats a pair")
 }
+
+// A reference of such a level.
+pub fn numbered_link(from: Int, to: Int) -> Link { Link { from: "{from}", to: "{to}" } }
 
 pub fn Sketch.without_arrow(self, at: Size) -> Sketch {
   var rest = copy self

@@ -2,6 +2,7 @@
 // in every build.
 
 import json { Json }
+import sql { Row }
 
 pub type AssetPath = Text where 1 <= it.size <= 1000
 
@@ -20,6 +21,11 @@ pub type LevelName = Text
 // A reference, by the paths of its two assets.
 pub data Link { from: AssetPath, to: AssetPath }
 pub Link is Json
+
+pub Link is Row {
+  from as "source"
+  to as "target"
+}
 
 // A person's own words for why they did something.
 pub type Reason = Text

@@ -35,7 +35,7 @@ pub Plan is Json
 // ## What a plan promises
 
 spec fn lists(level: Level, links: [Link], reference: Reference) -> Bool {
-  any link in links { level.names(link.from, link.to, reference) }
+  any link in links { level.names(link, reference) }
 }
 
 // The set has just the references that the goal's cuts and these steps name.
@@ -69,11 +69,9 @@ spec fn freed_by(steps: [Step]) -> Int { steps.sum(step => step.freed_bytes) }
 
 // The link names a reference of the build, and not one that's essential or marked.
 spec fn may_cut(level: Level, marks: Marks, link: Link) -> Bool {
-  level.has_reference(link)
-    and not marks.has((link.from, link.to))
-    and every reference in level.assets.references {
-      if reference.is_essential { not level.names(link.from, link.to, reference) }
-    }
+  level.has_reference(link) and not marks.has(link) and every reference in level.assets.references {
+    if reference.is_essential { not level.names(link, reference) }
+  }
 }
 
 // ## Making one
@@ -126,7 +124,7 @@ pub fn plan(level: Level, marks: Marks, goal: Goal) -> Plan {
 
   var cut = level.find_references(goal.cuts)
   kept = kept_assets(level, cut, goal.keep)
-  is_open = level.assets.references.map(reference => is_open_to_cut(level, marks, reference))
+  is_open = List.filled_by(level.assets.references.size, at => is_open_to_cut(level, marks, at))
 
   start_bytes = level.assets.total_bytes(level.roots, cut)
   var steps = List<Step>(), remaining_bytes = start_bytes

@@ -1,11 +1,11 @@
 import random
 import ./asset_graph { AssetGraph, Reference }
-import ./model { Arrow, Rules, Sketch, Small, SmallAsset, numbered }
+import ./model { Arrow, Rules, Sketch, Small, SmallAsset, numbered, numbered_link }
 
-fn link(arrow: Arrow) -> Link { Link { from: "{arrow.from}", to: "{arrow.to}" } }
+fn link(arrow: Arrow) -> Link { numbered_link(arrow.from, arrow.to) }
 
 fn plan_for(sketch: Sketch, own: [Arrow], target_bytes: Int, rules: Rules) -> Plan {
-  marks = Set.of(rules.marked.map(((from, to)) => ("{from}", "{to}")))
+  marks = Set.of(rules.marked.map(((from, to)) => numbered_link(from, to)))
   plan(numbered(sketch.graph(), sketch.roots), marks, Goal {
     target_bytes,
     cuts: own.map(link),

@@ -2,17 +2,18 @@
 // upload calls it essential, or a person has marked it.
 import ./asset_graph { Reference }
 import ./level { Level }
+import ./names { Link }
 
-// The references that people have marked essential, by their assets' paths.
-pub type Marks = Set<(Text, Text)>
+// The references that people have marked essential.
+pub type Marks = Set<Link>
 
 pub spec fn is_unprotected(level: Level, marks: Marks, reference: Reference) -> Bool {
-  not reference.is_essential and every (from, to) in marks { not level.names(from, to, reference) }
+  not reference.is_essential and every link in marks { not level.names(link, reference) }
 }
 
-pub fn is_open_to_cut(level: Level, marks: Marks, reference: Reference) -> Bool {
-  claim result == is_unprotected(level, marks, reference)
+pub fn is_open_to_cut(level: Level, marks: Marks, at: Size) -> Bool {
+  require at < level.assets.references.size
+  claim result == is_unprotected(level, marks, level.assets.references[at])
 
-  not reference.is_essential
-    and not marks.has((level.path(reference.from), level.path(reference.to)))
+  not level.assets.references[at].is_essential and not marks.has(level.link(at))
 }
