@@ -62,7 +62,7 @@ A step unloads one asset, with all that's held only through it, by cutting the r
 
 The `outcome` is `reached` if the total is at or under the target, or else `step_limit` if there are 20 steps, or else `no_step_left`. To go on after 20 steps, add their references to your `cuts`.
 
-On four cores, a plan of 20 steps on a build of the largest size took 11 s in slow/largest_build.sh, and up to 28 s on other shapes, of which one long chain with many references back was the slowest. Four at once took up to 27 s each, and the server's memory peaked at 1.3 GB. A server reads four graphs at a time, so other questions about a level's contents then wait.
+On four cores, a plan of 20 steps on a build of the largest size took 11 s in slow/at_the_limits.sh, and up to 28 s on other shapes, of which one long chain with many references back was the slowest. Four at once took up to 27 s each, and the server's memory peaked at 1.3 GB. A server reads four graphs at a time, so other questions about a level's contents then wait.
 
 ## A renamed level
 Budgets and exceptions go by a level's name, so a level that's renamed in the game shows `no_budget`. Once a build has the new name, a lead puts that right:
@@ -162,14 +162,14 @@ These are in src/database.stet. They don't stop whoever owns the database from u
 - A moved exception has just one new level, which is set in a lead's name (13).
 
 ### Only tested
-- The estimates, which assets are held only through which (5), that a chain is a shortest one, and the order of ties. These are compared with a plain model on drawn levels of up to 80 assets. The first three are also compared with another algorithm on one build of 50,000 assets, or of 250,000 in slow/largest_build.sh.
+- The estimates, which assets are held only through which (5), that a chain is a shortest one, and the order of ties. These are compared with a plain model on drawn levels of up to 80 assets. The first three are also compared with another algorithm on one build of 50,000 assets, or of 250,000 in slow/at_the_limits.sh.
 - That each step of a plan is the best that's allowed (12), with just the references that bring in the asset that it names, and that `no_step_left` is true. Whole plans are compared with a model that tries every step, on the same drawn levels. On the large build, the first and last of 20 steps are compared with the other algorithm.
 - That a plan's target is the budget plus the exceptions that stand, and that it uses those, the marks and the build as they were at one moment.
 - Reading an upload's JSON, the SQL that saves a build and reads it back, finding the build, the level and the marks, and sending the answers. src/answers.tests uploads two drawn builds, and compares each route's answers about their levels with the model's.
 - Finding a level's budget and exceptions, which is compared with a plain list after each of a series of drawn requests and decisions.
 - All else about renames and removing a budget (13, 14 and 15). src/renames.tests compares drawn series of them with a plain model, holds one up while others read, write and rename, and crashes the server during one.
 - That a build is shown with the marks that were made before it arrived, even to a request that had to wait.
-- That a slow link refuses no upload (16). test/slow_link.py and test/heavy_parts.py send builds of several shapes at 20 Mbit/s, test/busy_link.py sends 12 at once beside other writes, and slow/slowest_uploads.sh sends the largest of each shape.
+- That a slow link refuses no upload (16). test/slow_link_uploads_in_turn.py and test/slow_link_heavy_parts.py send builds of several shapes at 20 Mbit/s, test/slow_link_uploads_at_once.py sends 12 at once beside other writes, and slow/at_the_limits.sh sends the largest of each shape.
 - That uploads which overlap are listed in the order that they were saved, so that the last is the latest.
 - That nothing is saved with a token once it's revoked or replaced (9). src/accounts.tests ends a token during each kind of write.
 - The health check. src/health.tests has the database refuse connections, go silent, answer slowly and lock every table.

@@ -10,7 +10,7 @@ import urllib.error
 from collections import Counter, defaultdict
 from concurrent.futures import ThreadPoolExecutor
 
-from service import call, hire, running_server
+from helpers.service import call, hire, running_server
 
 ASSETS = 250_000 if "--largest" in sys.argv else 50_000
 REFERENCES, LEVELS = 4 * ASSETS, 500

@@ -3,14 +3,12 @@
 
 Each part takes several seconds to cross. With --largest, each is as large as the limits allow.
 """
-import os
 import sys
 from concurrent.futures import ThreadPoolExecutor
 from urllib.error import HTTPError
 
-from builds import long_paths, manifest, short_paths
-from link import Link
-from service import call, hire, running_server
+from helpers.manifests import long_paths, manifest, short_paths
+from helpers.service import call, hire, server_on_slow_link
 
 IS_LARGEST = "--largest" in sys.argv
 
@@ -58,7 +56,7 @@ def marks(machine):
             assert cuts["items"] == []
 
 
-with running_server(DATABASE_URL=Link(os.environ["DATABASE_URL"], megabits=20).url):
+with server_on_slow_link():
     machine, refused = hire("machine", "builder"), []
     for part in [paths, references, roots, repeated_roots, marks]:
         # A connection sends a statement differently once it has prepared it.

@@ -5,7 +5,7 @@ import time
 from urllib.parse import urlsplit
 
 
-class Link:
+class Relay:
     """A relay on the loopback address. Its connections share its speed, in each direction."""
 
     def __init__(self, database_url, megabits):

@@ -6,6 +6,8 @@ import time
 import urllib.request
 from contextlib import contextmanager
 
+from .relay import Relay
+
 ADMIN_TOKEN = "an admin's token for this script"
 
 
@@ -45,3 +47,8 @@ def running_server(**settings):
     finally:
         server.terminate()
         server.wait()
+
+
+def server_on_slow_link():
+    """Its link to the database is the slowest that README.md promises to work with."""
+    return running_server(DATABASE_URL=Relay(os.environ["DATABASE_URL"], megabits=20).url)

@@ -1,16 +1,14 @@
 #!/usr/bin/env python3
 """Uploads that overlap on a link of 20 Mbit/s are all taken, while a lead goes on writing."""
-import os
 import time
 from concurrent.futures import ThreadPoolExecutor
 
-from builds import long_paths, manifest
-from link import Link
-from service import call, hire, running_server
+from helpers.manifests import long_paths, manifest
+from helpers.service import call, hire, server_on_slow_link
 
 UPLOADS = 12
 
-with running_server(DATABASE_URL=Link(os.environ["DATABASE_URL"], megabits=20).url):
+with server_on_slow_link():
     lead, machines = hire("lea", "lead"), [hire(f"machine {n}", "builder") for n in range(UPLOADS)]
     call(machines[0], "POST", "/builds", manifest("first", ["a"]))
     build = manifest("", long_paths(6000, 1000))
