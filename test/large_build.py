@@ -39,6 +39,9 @@ class Game:
     def link(self, pair):
         return {"from": self.paths[pair[0]], "to": self.paths[pair[1]]}
 
+    def pair(self, link):
+        return self.position[link["from"]], self.position[link["to"]]
+
     def manifest(self):
         return {
             "label": "large",
@@ -131,6 +134,31 @@ class Holders:
         return min(allowed, key=lambda step: (-self.held_bytes[step[0]], len(step[1]), step[0]))
 
 
+def check_upload(game, machine):
+    assert call(machine, "POST", "/builds", game.manifest())["reference_count"] == REFERENCES
+    levels = call(machine, "GET", "/levels")["items"]
+    assert [level["total_bytes"] for level in levels] == [game.total()] * LEVELS
+
+
+def check_suggestions(game, holders, token):
+    cuts = call(token, "GET", "/levels/level0/cuts?limit=100")["items"]
+    pairs = list(map(game.pair, cuts))
+    assert len(cuts) == 100 and not any(game.is_essential(pair) for pair in pairs)
+    total = game.total()
+    for at in (0, 50, 99):
+        assert cuts[at]["freed_bytes"] == total - game.total({pairs[at]})
+
+    assert pairs == holders.best_cuts()[:100]
+    assert [cut["freed_bytes"] for cut in cuts] == [holders.held_bytes[to] for _, to in pairs]
+
+
+def check_preview(game, holders, token):
+    """Previews as many cuts as are allowed, including the best."""
+    cut = set(holders.best_cuts()[:100]) | set(list(game.pairs)[:900])
+    preview = call(token, "POST", "/levels/level0/preview", {"cuts": list(map(game.link, cut))})
+    assert preview["remaining_bytes"] == game.total(cut)
+
+
 def check_plan(game, token):
     """Asks for 20 steps, with as many cuts and kept assets as a plan may have."""
     rng = random.Random(2)
@@ -147,7 +175,7 @@ def check_plan(game, token):
 
     remaining = plan["start_bytes"]
     for at, step in enumerate(plan["steps"]):
-        pairs = [(game.position[link["from"]], game.position[link["to"]]) for link in step["cuts"]]
+        pairs = list(map(game.pair, step["cuts"]))
         if at in (0, 19):
             best = Holders(game.without(cut)).best_step(keep, 10)
             assert (game.position[step["asset"]], pairs) == best
@@ -156,6 +184,28 @@ def check_plan(game, token):
         assert step["remaining_bytes"] == remaining == game.total(cut)
         assert not any(map(game.is_essential, pairs))
     assert plan["remaining_bytes"] == remaining and game.loaded(cut).issuperset(keep)
+
+
+def check_assets(game, holders, token):
+    assets = call(token, "GET", "/levels/level0/assets?limit=10000")
+    assert assets["count"] == ASSETS and assets["items"][0]["held_bytes"] == game.total()
+    most_held = sorted(range(ASSETS), key=lambda asset: -holders.held_bytes[asset])[:10000]
+    for item, asset in zip(assets["items"], most_held, strict=True):
+        assert item["path"] == game.paths[asset] and item["held_bytes"] == holders.held_bytes[asset]
+        assert game.position.get(item["held_only_through"]) == holders.nearest[asset]
+
+
+def check_chains(game, holders, token):
+    """More artists ask at once than the server reads graphs for."""
+
+    def chain_to(path):
+        return call(token, "GET", f"/levels/level0/why?asset={path}")["chain"]
+
+    wanted = game.paths[-16:]
+    with ThreadPoolExecutor(len(wanted)) as pool:
+        chains = list(pool.map(chain_to, wanted))
+    assert [chain[-1] for chain in chains] == wanted
+    assert all(len(chain) - 1 == holders.distance[game.position[chain[-1]]] for chain in chains)
 
 
 def check_rename():
@@ -179,57 +229,28 @@ def check_rename():
     assert [item["id"] for item in listed] == ids[::-1]
 
 
-def check(game):
-    token = hire("machine", "builder")
-    assert call(token, "POST", "/builds", game.manifest())["reference_count"] == REFERENCES
-
-    def get(path):
-        return call(token, "GET", path)
-
-    total = game.total()
-    assert [level["total_bytes"] for level in get("/levels")["items"]] == [total] * LEVELS
-
-    cuts = get("/levels/level0/cuts?limit=100")["items"]
-    pairs = [(game.position[cut["from"]], game.position[cut["to"]]) for cut in cuts]
-    assert len(cuts) == 100 and not any(game.is_essential(pair) for pair in pairs)
-    for at in (0, 50, 99):
-        assert cuts[at]["freed_bytes"] == total - game.total({pairs[at]})
-
-    holders = Holders(game)
-    assert pairs == holders.best_cuts()[:100]
-    assert [cut["freed_bytes"] for cut in cuts] == [holders.held_bytes[to] for _, to in pairs]
-
-    cut = set(pairs) | set(list(game.pairs)[:900])
-    preview = call(token, "POST", "/levels/level0/preview", {"cuts": list(map(game.link, cut))})
-    assert preview["remaining_bytes"] == game.total(cut)
-
-    check_plan(game, token)
-
-    assets = get("/levels/level0/assets?limit=10000")
-    assert assets["count"] == ASSETS and assets["items"][0]["held_bytes"] == total
-    most_held = sorted(range(ASSETS), key=lambda asset: -holders.held_bytes[asset])[:10000]
-    for item, asset in zip(assets["items"], most_held, strict=True):
-        assert item["path"] == game.paths[asset] and item["held_bytes"] == holders.held_bytes[asset]
-        assert game.position.get(item["held_only_through"]) == holders.nearest[asset]
-
-    # More artists ask at once than the server reads graphs for.
-    wanted = game.paths[-16:]
-    with ThreadPoolExecutor(len(wanted)) as pool:
-        replies = pool.map(lambda path: get(f"/levels/level0/why?asset={path}"), wanted)
-    chains = [reply["chain"] for reply in replies]
-    assert [chain[-1] for chain in chains] == wanted
-    assert all(len(chain) - 1 == holders.distance[game.position[chain[-1]]] for chain in chains)
-
-    check_rename()
-
+def check_level_limit(machine):
     levels = [{"name": f"level{n}", "roots": []} for n in range(LEVELS + 1)]
     too_many = {"label": "too many", "assets": [], "references": [], "levels": levels}
     try:
-        call(token, "POST", "/builds", too_many)
+        call(machine, "POST", "/builds", too_many)
         raise AssertionError("a build over the limit was taken")
     except urllib.error.HTTPError as refusal:
         assert refusal.code == 400
 
 
+def main():
+    game, machine = Game(), hire("machine", "builder")
+    holders = Holders(game)
+    check_upload(game, machine)
+    check_suggestions(game, holders, machine)
+    check_preview(game, holders, machine)
+    check_plan(game, machine)
+    check_assets(game, holders, machine)
+    check_chains(game, holders, machine)
+    check_rename()
+    check_level_limit(machine)
+
+
 with running_server():
-    check(Game())
+    main()
