@@ -1,35 +1,42 @@
 # What Keeps It Loaded
 
-An HTTP service that follows the references among a game's assets, and shows how much memory cutting any one of them would really free. It keeps its data in Postgres.
+A virtual reality headset has little memory, and one stray reference can drag a whole forest into an indoor level. This HTTP service finds such references, and shows how much memory cutting each would really free. It keeps its data in Postgres.
 
-## Running it
-Postgres 14 or later has to be installed. This builds the server and runs it at http://127.0.0.1:8080, on a development database:
-
-    export ADMIN_TOKEN=$(openssl rand -hex 16)
-    stet run
-
-`stet release` builds one for the database that `DATABASE_URL` names. `HOST` and `PORT` say where it listens, and `HOSTS` lists the names that it answers to. Once the migration `add_build_level_count` or `create_exception_move` has run, a server from before it can't start. One that's still running can't upload after the first, and after the second it counts a renamed level's exceptions for the old name. So replace them all together.
-
-`GET /healthz` is for a load balancer. It answers 503 within 15 s of losing the database, and 200 within 15 s of getting it back. A database that's only busy counts as reachable. To tell, each server keeps one connection besides the 16 for its requests.
+The build machine uploads the game's assets, their sizes and the references among them. Artists then ask what a level loads, and what's most worth cutting or loading later. Leads give each level a budget, and approve exceptions to it.
 
 ## A first look
-In [sample-build.json](sample-build.json), a painting in the cellar drags in a forest. In a shell with the same `ADMIN_TOKEN`:
+You need Stet, curl, and Postgres 14 or later. This builds the server and runs it at http://127.0.0.1:8080, on a development database:
 
-    api() { token=$1 route=$2; shift 2; curl -s "127.0.0.1:8080$route" -H "Authorization: Bearer $token" "$@"; }
+```sh
+ADMIN_TOKEN=only-for-trying-it-out stet run
+```
+
+Run the other examples on this page in order, in a second shell in this folder. They start from an empty database, and a line that begins with `#` shows an answer. First, the admin adds a build machine, an artist and a lead:
+
+    ADMIN_TOKEN=only-for-trying-it-out
+    api() { token=$1 route=$2; shift 2; curl -s -w '\n' "127.0.0.1:8080$route" -H "Authorization: Bearer $token" "$@"; }
     hire() { api "$ADMIN_TOKEN" /accounts --json "{\"name\": \"$1\", \"role\": \"$2\"}" | cut -d'"' -f6; }
     MACHINE=$(hire machine builder) ANN=$(hire ann artist) LEA=$(hire lea lead)
 
+In [sample-build.json](sample-build.json), a painting in the cellar drags in a forest. The machine uploads that build, and the artist asks for the best reference to cut:
+
     api $MACHINE /builds --json @sample-build.json
+    # {"id":1,"label":"example","uploaded_at":"…","asset_count":8,"reference_count":9}
     api $ANN '/levels/cellar/cuts?limit=1'
     # {"build":1,"total_bytes":57830,"items":[{"from":"room","to":"painting","freed_bytes":57120}]}
 
-    # Alone these free 3,000 and 4,000 bytes. Together they also free the bark that the trees share.
+A preview measures several cuts together. Alone, these two free 3,000 and 4,000 bytes. Together, they also free the bark that the trees share:
+
     api $ANN /levels/cellar/preview --json '{"cuts": [{"from": "forest", "to": "oak"}, {"from": "forest", "to": "pine"}]}'
     # {"build":1,"total_bytes":57830,"freed_bytes":57000,"remaining_bytes":830}
 
+The lead gives the cellar a budget. The artist asks for an exception to it, and once the lead has approved that, the cellar passes:
+
     api $LEA /levels/cellar/budget -X PUT --json '{"bytes": 50000}'
     api $ANN /exceptions --json '{"level": "cellar", "extra_bytes": 8000, "reason": "Until the demo"}'
+    # {"id":1,"level":"cellar",…,"status":"pending",…}
     api $LEA /exceptions/1/approve -X POST
+    # {"id":1,"level":"cellar",…,"status":"approved",…}
     api $MACHINE /levels/cellar
     # {"build":1,"name":"cellar","total_bytes":57830,"budget_bytes":50000,"exception_bytes":8000,"over_bytes":0,"verdict":"within_exceptions"}
 
@@ -39,9 +46,9 @@ An upload is a whole picture of the game, with a `label` that no other build has
 - Each of its `references` goes `from` one path `to` another. With `"essential": true` it's never suggested. With `"deferred": true` the game loads it later, so it isn't followed. Loading a reference later thus frees the same bytes as cutting it.
 - Each of its `levels` has a `name`, and the `roots` that it starts from.
 
-A build may have 250,000 assets, a million references and 500 levels, in 192 MiB of JSON. A path or a level's name may have 1,000 bytes, and the assets' paths 64 MiB in all. A size, a budget or an exception is at most 1 TiB. On a build of the largest size, whose every level loaded everything, an upload took 19 to 34 s, 100 suggestions took 4 to 9 s, and the server's memory peaked at 1 GB. Uploads that overlap each take their own memory, which came to 5 GB for four of the heaviest.
+An upload is refused whole if it repeats an asset or a level, or names an asset that it doesn't list. All of one asset's mentions of another are one reference, which is essential if any of them is, and deferred only if all are.
 
-Uploads need a link of 20 Mbit/s or more between the server and its database. At that speed, a build of the largest size took 18 s, and one with 34 million roots took 2 minutes and 2 GB of memory. Uploads are saved one at a time, and each has 30 minutes, including its wait for the others. If a server hangs during one, the others wait for about four times as long as its build would need at that speed.
+A build may have 250,000 assets, a million references and 500 levels, in 192 MiB of JSON. A path or a level's name may have 1,000 bytes, and the assets' paths 64 MiB in all. A size, a budget or an exception is at most 1 TiB.
 
 ## A plan
 Suggestions overlap, and miss what two references hold between them. A plan is one list of work that adds up. This one has to keep the oak and its bark:
@@ -62,14 +69,21 @@ A step unloads one asset, with all that's held only through it, by cutting the r
 
 The `outcome` is `reached` if the total is at or under the target, or else `step_limit` if there are 20 steps, or else `no_step_left`. To go on after 20 steps, add their references to your `cuts`.
 
-On four cores, a plan of 20 steps on a build of the largest size took 11 s in slow/at_the_limits.sh, and up to 28 s on other shapes, of which one long chain with many references back was the slowest. Four at once took up to 27 s each, and the server's memory peaked at 1.3 GB. A server reads four graphs at a time, so other questions about a level's contents then wait.
-
 ## A renamed level
-Budgets and exceptions go by a level's name, so a level that's renamed in the game shows `no_budget`. Once a build has the new name, a lead puts that right:
+Budgets and exceptions go by a level's name, so a level that's renamed in the game shows `no_budget`. Here the next build calls the cellar the basement:
+
+    sed 's/"example"/"next"/; s/"cellar"/"basement"/' sample-build.json | api $MACHINE /builds --json @-
+    # {"id":2,"label":"next",…}
+    api $ANN /levels/basement
+    # {"build":2,"name":"basement",…,"verdict":"no_budget"}
+
+Once a build has the new name, a lead puts that right:
 
     api $LEA /levels/cellar/rename --json '{"to": "basement"}'
+    api $ANN /levels/basement
+    # {"build":2,"name":"basement","total_bytes":57830,"budget_bytes":50000,"exception_bytes":8000,"over_bytes":0,"verdict":"within_exceptions"}
 
-It answers 204. The new name then has the old one's budget, if there was one, and its exceptions beside its own. They keep their ids, their status and their expiry. The old name has nothing, in older builds too, and no build needs to have it. Builds and essential marks don't change.
+A rename answers 204. The new name then has the old one's budget, if there was one, and its exceptions beside its own. They keep their ids, their status and their expiry. The old name has nothing, in older builds too, and no build needs to have it. Builds and essential marks don't change.
 
 An exception's `level` is still the name that it was asked for. While it counts for another, it also has that as `renamed_to`, which is then the name that `GET /exceptions?level=` finds it by.
 
@@ -82,18 +96,18 @@ The first of these that applies refuses a rename:
 
 If a new level really has taken the old name, add `"name_reused": true` to the body, which lifts only the last refusal. Such a rename moves all that the old name has, even an exception that was meant for the new level.
 
-If the new name was given a budget too soon, a lead removes that, and then renames:
+If the new name was given a budget too soon, a lead removes that, and then renames. This is how to remove one:
 
     api $LEA /levels/basement/budget -X DELETE
+    api $ANN /levels/basement
+    # {"build":2,"name":"basement","total_bytes":57830,"budget_bytes":null,"exception_bytes":8000,"over_bytes":0,"verdict":"no_budget"}
 
-It answers 204, or 404 if that name has no budget, and no build needs to have the name. The level then shows `no_budget` in every build. Its exceptions stay as they are, and count again once it has a budget.
+A removal answers 204, or 404 if that name has no budget, and no build needs to have the name. The level then shows `no_budget` in every build. Its exceptions stay as they are, and count again once it has a budget.
 
 Going by names has two limits. A dropped level's budget and exceptions count for a later level of its name, until a lead removes or revokes them. And two levels can't swap their exceptions by renaming.
 
-Other changes to budgets and exceptions wait for a rename. Among 200,000 exceptions, moving 500 took 0.1 s, and moving 100,000 took 4 s.
-
 ## Routes
-All but `GET /healthz` need a bearer token. A route that looks at a build uses the latest, or the one in `?build=ID`. The lists of accounts, builds, essentials and exceptions are paged: pass a reply's `next` as `?after=`. To retry a write safely, send it with an `Idempotency-Key` header.
+All but `GET /healthz` need a bearer token. A route that looks at a build uses the latest, or the one in `?build=ID`. The lists of accounts, builds, essentials and exceptions are paged: pass a reply's `next` as `?after=`. A slash in a level's name is sent as `%2F`, so the level `Maps/Cellar` is at `/levels/Maps%2FCellar`.
 
 | Route | Who | What it does |
 |-|-|-|
@@ -116,6 +130,16 @@ All but `GET /healthz` need a bearer token. A route that looks at a build uses t
 | `POST /builds`, `DELETE /builds/ID` | builder | Uploads a build, or deletes one |
 | `GET /accounts`, `POST /accounts` | admin | Lists accounts, or adds one by `name` and `role` and shows its token once |
 | `POST /accounts/ID/token`, `DELETE /accounts/ID/token` | admin | Replaces or revokes a token |
+
+## Retrying a write
+If you can't tell whether a write was saved, it's safe to send it again, so long as each try has the same `Idempotency-Key` header. A key belongs to the account that sent it, and is remembered for a day.
+- A retry of a write that was saved gets the first status and body, and changes nothing.
+- It gets 409 with the code `already_done` if that answer can't be shown again. That happens if its build or its mark has since been deleted, or if it had a new account's token.
+- A different request with a used key gets 409, with the code `key_reused`.
+- A write that was refused doesn't use up its key.
+- If the first try is still running, a retry waits for up to 10 s, and then gets 503. Send it again later.
+
+Replacing a token ignores the key, and makes a new token each time. An upload that's sent again with no key, or with another, gets 409 with the code `label_taken`.
 
 ## What's proved, and what's tested
 The numbers are those of the rules in [NOTES.md](NOTES.md). A proof covers the calls that return, so it doesn't rule out a request that fails with 500.
@@ -174,3 +198,30 @@ These are in src/database.stet. They don't stop whoever owns the database from u
 - That nothing is saved with a token once it's revoked or replaced (9). src/accounts.tests ends a token during each kind of write.
 - The health check. src/health.tests has the database refuse connections, go silent, answer slowly and lock every table.
 - Who may do what, and that an upload is whole or absent after a crash.
+- What a retry gets, in src/uploading.tests, and the examples on this page, which test/readme_examples.py runs.
+
+### Running the checks
+`stet prove --thorough` checks the proofs, and `stet test --thorough --scripts` runs the tests in src/ and the scripts in test/. After `stet build`, slow/at_the_limits.sh tries the largest inputs that are allowed, which takes about 10 minutes.
+
+## Operating it
+### Settings
+`stet release` builds a server to deploy. Any number of them can share one database. Each reads these from its environment:
+- `DATABASE_URL` names the database.
+- `ADMIN_TOKEN` is the admin's token. Use a secret of at least 16 bytes, such as `openssl rand -hex 16` prints.
+- `HOST` and `PORT` say where it listens, and `HOSTS` lists the names that it answers to.
+
+### Upgrades
+A server runs any new migrations when it starts. Once the migration `add_build_level_count` or `create_exception_move` has run, a server from before it can't start. One that's still running can't upload after the first, and after the second it counts a renamed level's exceptions for the old name. So replace them all together.
+
+### The health check
+`GET /healthz` is for a load balancer. It answers 503 within 15 s of losing the database, and 200 within 15 s of getting it back. A database that's only busy counts as reachable. To tell, each server keeps one connection besides the 16 for its requests.
+
+### The link to the database
+Uploads need a link of 20 Mbit/s or more between the server and its database. At that speed, a build of the largest size took 18 s, and one with 34 million roots took 2 minutes and 2 GB of memory. Uploads are saved one at a time, and each has 30 minutes, including its wait for the others. If a server hangs during one, the others wait for about four times as long as its build would need at that speed.
+
+### Time and memory
+On a build of the largest size, whose every level loaded everything, an upload took 19 to 34 s, 100 suggestions took 4 to 9 s, and the server's memory peaked at 1 GB. Uploads that overlap each take their own memory, which came to 5 GB for four of the heaviest.
+
+On four cores, a plan of 20 steps on a build of the largest size took 11 s in slow/at_the_limits.sh, and up to 28 s on other shapes, of which one long chain with many references back was the slowest. Four at once took up to 27 s each, and the server's memory peaked at 1.3 GB. A server reads four graphs at a time, so other questions about a level's contents then wait.
+
+While a rename runs, other changes to budgets and exceptions wait. Among 200,000 exceptions, moving 500 took 0.1 s, and moving 100,000 took 4 s.
