@@ -147,7 +147,7 @@ The numbers are those of the rules in [NOTES.md](NOTES.md). A proof covers the c
 ### Proved
 The proofs start from what the server has read: an upload, or a saved build with its marks, budget and exceptions. Reading the right ones, saving them and sending the answer are only tested.
 
-Uploads (src/manifest.stet, src/builds.stet and src/columns.stet):
+Uploads (src/manifest.stet, src/uploading.stet and src/columns.stet):
 - An upload that's well formed and within the limits is refused just if it repeats an asset or a level, or names an asset that it doesn't list.
 - The build has just the upload's assets, each with its own size, and just its levels, each with its own roots.
 - All of one asset's mentions of another make one reference, or none if they're all deferred. It's essential just if one of them is, and there are no other references.
@@ -157,7 +157,7 @@ Totals and budgets (src/asset_graph.stet and src/standing.stet):
 - A level's total counts just the assets that its roots lead to, each once (1).
 - A level is over budget just when its total is more than its budget plus its exceptions that are approved and haven't expired (6).
 
-Suggestions and previews (src/cuts.stet):
+Suggestions and previews (src/cuts.stet and src/protection.stet):
 - A suggestion's bytes are exactly the drop in the level's total from that cut, and never more than the total (2).
 - A preview's bytes are exactly the drop from making all of its cuts. A well-formed preview of a level is refused just if the build lacks one of those references (2).
 - A reference that's essential, by the upload or by a person's mark, is never suggested (3).
@@ -191,7 +191,7 @@ These are in src/database.stet. They don't stop whoever owns the database from u
 - That a plan's target is the budget plus the exceptions that stand, and that it uses those, the marks and the build as they were at one moment.
 - Reading an upload's JSON, the SQL that saves a build and reads it back, finding the build, the level and the marks, and sending the answers. src/answers.tests uploads two drawn builds, and compares each route's answers about their levels with the model's.
 - Finding a level's budget and exceptions, which is compared with a plain list after each of a series of drawn requests and decisions.
-- All else about renames and removing a budget (13, 14 and 15). src/renames.tests compares drawn series of them with a plain model, holds one up while others read, write and rename, and crashes the server during one.
+- All else about renames and removing a budget (13, 14 and 15). src/rename_series.tests compares drawn series of them with a plain model. src/rename_races.tests holds one up while others read, write and rename, and crashes the server during one.
 - That a build is shown with the marks that were made before it arrived, even to a request that had to wait.
 - That a slow link refuses no upload (16). test/slow_link_uploads_in_turn.py and test/slow_link_heavy_parts.py send builds of several shapes at 20 Mbit/s, test/slow_link_uploads_at_once.py sends 12 at once beside other writes, and slow/at_the_limits.sh sends the largest of each shape.
 - That uploads which overlap are listed in the order that they were saved, so that the last is the latest.

@@ -1,6 +1,6 @@
 import keys
 import tasks
-import server/scenarios { Reply, TestClient, anonymous, wait }
+import server/scenarios { anonymous, wait }
 import server/test_db
 import ./delay { hold_up }
 import ./studio { account_id, admin, game, hire, with_server, with_token }

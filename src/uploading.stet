@@ -37,7 +37,7 @@ pub fn add_routes(edit router: http.Router<User>, read_committed: Database) {
   from read_committed
 
   router.with(options, group => {
-    // Anyone else is refused before the server takes in a body of that size.
+    // Anyone but a build machine is refused before the server takes in a body of that size.
     group.writes(
       route,
       call => with Db = read_committed { upload(call) },
